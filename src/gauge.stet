@@ -1,19 +1,23 @@
 // Decides from one gauge's readings whether it rained in a window.
+import ./periods { Coverage, Period }
 
 // Rainfall, in whichever unit the user's files and threshold share.
 pub type Amount = Decimal(6) where it >= 0
 
-// The time from `start` up to `end`. The next period may start at this one's end.
-pub data Period { start: Moment, end: Moment } where start < end
-
 // What fell during a period. The amount is none if the observation is missing.
 pub data Reading { period: Period, amount: Amount? }
 
-pub type Gauge { pub readonly readings: List<Reading> }
+pub type Gauge {
+  pub readonly readings: List<Reading>,
+  listed: Coverage,  // by any reading, even a missing one
+  measured: Coverage,
+}
 
 pub fn Gauge.new(take readings: List<Reading>) -> Gauge {
   readings.sort_by(reading => reading.period.start)
-  Gauge { readings }
+  listed = Coverage(readings.map(reading => reading.period))
+  measured = Coverage(readings.filter_map(reading => reading.amount.map(_ => reading.period)))
+  Gauge { readings, listed, measured }
 }
 
 // The least and the most that any run of readings adds up to, in an Amount's units. They differ
@@ -44,13 +48,25 @@ fn Gauge.totals(self, window: Period) -> Totals? {
 }
 
 // Why a forecast can't be scored.
-pub type Exclusion = gap | conflict
+pub table Exclusion | meaning: Str {
+  gap               | "no reading is listed for some or all of the window"
+  missing           | "a reading in the window is marked as missing"
+  overhang          | "the readings span the window, but no run of them fits it exactly"
+  conflict          | "overlapping readings disagree on whether it rained"
+}
+
+// Explains why no run of measured readings fits the window.
+fn Gauge.misfit(self, window: Period) -> Exclusion {
+  if not @listed.covers(window) { return :gap }
+  if not @measured.covers(window) { return :missing }
+  :overhang
+}
 
 pub type Outcome = wet | dry | excluded(Exclusion)
 
 // A window is wet if its total is at least the threshold.
 pub fn Gauge.outcome(self, window: Period, threshold: Amount) -> Outcome {
-  totals = @totals(window) else return :excluded(:gap)
+  totals = @totals(window) else return :excluded(@misfit(window))
   if totals.least >= threshold.units {
     :wet
   } else if totals.most < threshold.units {

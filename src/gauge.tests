@@ -22,12 +22,18 @@ test "a window with a hole in it isn't scored, even if enough rain was seen" {
   expect morning([]) == :excluded(:gap)
   expect morning([fell(6, 8, 0), fell(9, 12, 0)]) == :excluded(:gap)
   expect morning([fell(6, 11, 50)]) == :excluded(:gap)
-  expect morning([fell(6, 9, 0), fell(9, 12, none)]) == :excluded(:gap)
+  expect morning([fell(6, 9, 0), fell(9, 12, none)]) == :excluded(:missing)
+}
+
+test "a gap is reported ahead of a missing reading, and that ahead of an overhang" {
+  expect morning([fell(5, 9, 0), fell(10, 12, none)]) == :excluded(:gap)
+  expect morning([fell(5, 9, 0), fell(9, 12, none)]) == :excluded(:missing)
 }
 
 test "a reading that overhangs the window isn't used, even if it's zero" {
-  expect morning([fell(5, 12, 0)]) == :excluded(:gap)
-  expect morning([fell(6, 9, 0), fell(9, 13, 0)]) == :excluded(:gap)
+  expect morning([fell(5, 12, 0)]) == :excluded(:overhang)
+  expect morning([fell(6, 9, 0), fell(9, 13, 0)]) == :excluded(:overhang)
+  expect morning([fell(0, 24, 0), fell(1, 2, 0)]) == :excluded(:overhang)
 }
 
 test "repeated and overlapping readings aren't added together" {
@@ -71,9 +77,20 @@ fn model_totals(rows: [Row], start: Int, end: Int) -> List<Int> {
   totals
 }
 
+fn model_misfit(rows: [Row], start: Int, end: Int) -> Exclusion {
+  var reason = Exclusion.overhang
+  for hour in start..end {
+    during = rows.filter(row => row.start <= hour < row.start + row.length)
+    if during.is_empty() { return :gap }
+    if during.all(row => row.rain is none) { reason = :missing }
+  }
+
+  reason
+}
+
 fn model_outcome(rows: [Row], start: Int, end: Int, threshold: Int) -> Outcome {
   totals = model_totals(rows, start, end)
-  if totals.is_empty() { return :excluded(:gap) }
+  if totals.is_empty() { return :excluded(model_misfit(rows, start, end)) }
   if totals.all(total => total >= threshold) { return :wet }
   if totals.all(total => total < threshold) { :dry } else { :excluded(:conflict) }
 }
