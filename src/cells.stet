@@ -1,0 +1,63 @@
+// Reads the values in a file's cells. A cell that can't be read fails with what was expected.
+import time
+import zone
+import ./gauge { Amount }
+import ./scores { Probability }
+
+pub table Problem | message: Str {
+  station         | "expected a station's name"
+  time            | "expected a time with its offset, such as 2026-03-01T06:00Z or 2026-03-01T07:00+01:00"
+  lead            | "expected 0 hours or more, such as 24, 90m or 2d"
+  window          | "expected more than 0 hours, such as 6, 90m or 1d"
+  probability     | "expected a probability from 0 to 1"
+  amount          | "expected an amount of 0 or more, or an empty cell or NA if it's missing"
+}
+
+pub fn station(cell: Str) -> Text {
+  if cell.is_empty() { fail Problem.station }
+  cell
+}
+
+// A time with no offset is refused, since a guess at its zone would pair the wrong hours.
+pub fn moment(cell: Str) -> Moment {
+  parsed = zone.parse_iso8601(cell) else fail Problem.time
+  parsed.moment() else fail Problem.time
+}
+
+// A plain number counts hours.
+fn duration(cell: Str) -> Duration? {
+  time.parse_duration(if cell.to_float() is none { cell } else { "{cell}h" })
+}
+
+pub fn lead(cell: Str) -> Duration {
+  if duration(cell) is some(length) and length >= 0s { length } else { fail Problem.lead }
+}
+
+pub fn window_length(cell: Str) -> Duration {
+  if duration(cell) is some(length) and length > 0s { length } else { fail Problem.window }
+}
+
+type Number = Decimal(6)
+
+// Rounds to six places, so that a float that was exported as 0.7999999999999999 is 0.8 again.
+fn number(cell: Str) -> Number? {
+  Number.read(cell) else Number.from_float(try cell.to_float(), :half_even)
+}
+
+pub fn probability(cell: Str) -> Probability {
+  value = number(cell) else fail Problem.probability
+  if not 0 <= value <= 1 { fail Problem.probability }
+  Probability.units(value.units)
+}
+
+fn is_marked_missing(cell: Str) -> Bool {
+  cell.is_empty() or cell.equals_no_case_ascii("NA") or cell.equals_no_case_ascii("NaN")
+}
+
+// Returns none if the observation is missing.
+pub fn amount(cell: Str) -> Amount? {
+  if is_marked_missing(cell) { return none }
+  value = number(cell) else fail Problem.amount
+  if value < 0 { fail Problem.amount }
+  Amount.units(value.units)
+}

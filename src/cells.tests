@@ -1,0 +1,42 @@
+test "times are compared as instants, whatever their offsets" {
+  six = Moment.from_seconds(1_772_344_800)
+  expect moment(each("2026-03-01T06:00Z", "2026-03-01T06:00:00Z", "2026-03-01 06:00:00+00:00"))
+    == six
+  expect moment(each("2026-03-01T11:30+05:30", "2026-02-28T22:00-08:00")) == six
+}
+
+test "a time has to exist, and to have an offset" {
+  expect moment(
+    each("", "2026-03-01", "2026-03-01T06:00", "2026-02-30T06:00Z", "06:00Z")
+  ) fails :time
+}
+
+test "a length of time is in hours unless it has a unit" {
+  expect lead(each("36", "36.0", "36h", "1d12h", "PT36H")) == 36h
+  expect lead("0") == 0s
+  expect window_length(each("1.5", "90m")) == 90m
+  expect lead(each("", "-1", "-1h", "soon", "nan", "inf", "99999999999999999999")) fails :lead
+  expect window_length(each("", "0", "0h", "-6")) fails :window
+}
+
+test "a probability is from 0 to 1" {
+  expect probability(each("0.3", ".30", "3e-1", "0.30000000000000004", "0.3000000119")) == 0.3
+  expect probability("0") == 0
+  expect probability("1") == 1
+  expect probability(each("", "NA", "nan", "30", "30%", "1.000001", "-0.1")) fails :probability
+}
+
+test "a missing amount isn't zero" {
+  expect amount(each("", "NA", "na", "NaN")) is none
+  expect amount("0") == 0
+  expect amount(each("0.8", "0.7999999999999999")) == 0.8
+}
+
+test "a code in place of an amount is refused" {
+  expect amount(each("-999", "-0.1", "T", "M", "-", "inf", "1e99", "0,2")) fails :amount
+}
+
+test "any amount or probability reads back as it's printed" (rain: Amount, chance: Probability) {
+  expect amount("{rain}") == rain
+  expect probability("{chance}") == chance
+}
