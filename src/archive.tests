@@ -1,0 +1,87 @@
+const forecast_header = "station,issued,lead,window,probability\n"
+const reading_header = "station,start,end,amount\n"
+
+fn load(files: [Text]) -> Archive {
+  var archive = Archive()
+  for file in files { archive.add_file(file) }
+  archive
+}
+
+fn refusal(files: [Text]) -> Text {
+  _ = load(files) catch e { return "{e.line}: {e.message}" }
+  "accepted"
+}
+
+fn hours(start: Int, end: Int) -> Period {
+  Period { start: Moment.epoch() + start * 1h, end: Moment.epoch() + end * 1h }
+}
+
+test "a window starts its lead time after issue" {
+  archive = load(["{forecast_header}Kew,1970-01-01T06:00Z,24,12,0.3\n"])
+  target = Target { station: "Kew", lead: 24h, window: hours(30, 42) }
+  expect archive.forecasts == Map.of_pairs([(target, Probability.units(300_000))])
+}
+
+test "readings are gathered by station from every file" {
+  archive = load([
+    "{reading_header}Kew,1970-01-01T00:00Z,1970-01-01T06:00Z,1.5\n",
+    "{reading_header}Ayr,1970-01-01T00:00Z,1970-01-01T01:00Z,0\n",
+    "{reading_header}Kew,1970-01-01T06:00Z,1970-01-01T12:00Z,",
+  ])
+  expect archive.readings.keys() == ["Kew", "Ayr"]
+  expect archive.readings["Kew"] == [
+    Reading { period: hours(0, 6), amount: 1.5 },
+    Reading { period: hours(6, 12), amount: none },
+  ]
+}
+
+test "a spreadsheet's export is read, with its columns in any order" {
+  archive = load([
+    "\u{feff}Amount, End ,Start,Note,Station\r\n"
+      + " 2 ,1970-01-01T06:00Z,1970-01-01T00:00Z,hail,\"Kew, London\"\r\n\r\n",
+  ])
+  expect archive.readings["Kew, London"] == [Reading { period: hours(0, 6), amount: 2 }]
+}
+
+test "a header has to be of one kind" {
+  file =
+    each("", "station,start,end\n", "station,issued,lead,window,probability,start,end,amount\n")
+  expect refusal([file])
+    == "1: expected a header with either "
+      + "station,issued,lead,window,probability or station,start,end,amount"
+}
+
+test "a bad row is pointed out" {
+  expect refusal(["{forecast_header}\nKew,2026-03-01T00:00Z,24,6,30\n"])
+    == `3: probability is "30": expected a probability from 0 to 1`
+  expect refusal(["{forecast_header} ,2026-03-01T00:00Z,24,6,0.3\n"])
+    == `2: station is " ": expected a station's name`
+  expect refusal(["{reading_header}Kew,2026-03-01T01:00+01:00,2026-03-01T00:00Z,0\n"])
+    == "2: the reading has to end after it starts"
+  expect refusal(["{forecast_header}Kew,2026-03-01T00:00Z,30000y,6,0.3\n"])
+    == "2: the window ends after the year 9999"
+}
+
+test "a row that's cut short isn't taken for a missing reading" {
+  expect refusal(["{reading_header}Kew,2026-03-01T00:00Z,2026-03-01T06:00Z\n"]).starts_with("2: ")
+}
+
+test "a forecast can't be given twice, however it's spelled" {
+  first = "{forecast_header}Kew,2026-03-01T00:00Z,24,6,0.3\n"
+  expect refusal([first, "{forecast_header}Kew,2026-03-01T01:00+01:00,1d,6,0.4\n"])
+    == "2: an earlier forecast has the same station, time of issue, lead and window"
+  other =
+    each("Ayr,2026-03-01T00:00Z,24,6", "Kew,2026-03-01T12:00Z,12,6", "Kew,2026-03-01T00:00Z,24,3")
+  expect load([first, "{forecast_header}{other},0.3\n"]).forecasts.size == 2
+}
+
+test "a damaged file is read or refused, and never panics" (position: u16, new_byte: u8?) {
+  file = each(
+    "{forecast_header}Kew,2026-03-01T00:00Z,24,90m,0.3\n",
+    "{reading_header}\"Kew\",2026-03-01T00:00Z,2026-03-01T07:00+01:00,1.5\n",
+  )
+  var bytes = copy file.bytes
+  at = Int(position) % bytes.size
+  if new_byte is some(byte) { bytes[at] = byte } else { bytes.truncate(at) }
+  _ = refusal([bytes.utf8_lossy()])
+}
