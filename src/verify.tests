@@ -1,0 +1,54 @@
+const readings = """
+  station,start,end,amount
+  Kew,2026-03-02T00:00Z,2026-03-02T06:00Z,1.5
+  Kew,2026-03-02T06:00Z,2026-03-02T12:00Z,0
+  Kew,2026-03-02T12:00Z,2026-03-02T18:00Z,NA
+  Ayr,2026-03-02T00:00Z,2026-03-02T06:00Z,0
+  """
+
+fn load(forecasts: [Text]) -> Archive {
+  var archive = Archive()
+  archive.add_file(readings)
+  archive.add_file("station,issued,lead,window,probability\n" + forecasts.join("\n"))
+  archive
+}
+
+test "each forecast is judged by its own station's gauge" {
+  archive = load(["Kew,2026-03-01T00:00Z,24,6,0.9", "Ayr,2026-03-01T00:00Z,24,6,0.2"])
+  expect by_lead(archive, 1)[0].rows == [
+    Row { probability: 0.2, forecasts: 1, wet: 0 },
+    Row { probability: 0.9, forecasts: 1, wet: 1 },
+  ]
+}
+
+test "lead times are scored apart, shortest first" {
+  archive = load([
+    "Kew,2026-02-25T00:00Z,120,6,0.5",
+    "Kew,2026-03-01T00:00Z,24,12,0.9",
+    "Kew,2026-03-01T06:00Z,1d,6,0.3",
+  ])
+  results = by_lead(archive, 1)
+  expect results.map(result => result.lead) == [24h, 120h]
+  expect results.filter_map(result => result.scores?.brier) == [0.05, 0.25]
+  expect results[0].window_lengths == [6h, 12h]
+}
+
+test "excluded forecasts are tallied, and leave the score alone" {
+  archive = load([
+    "Kew,2026-03-01T00:00Z,24,6,0.9",
+    "Kew,2026-03-01T00:00Z,24,18,0.9",
+    "Kew,2026-03-01T00:00Z,24,3,0.9",
+    "Ayr,2026-03-01T00:00Z,24,12,0.9",
+  ])
+  day = by_lead(archive, 1)[0]
+  expect day.exclusions == [:missing, :overhang, :gap]
+  expect day.scores?.brier == 0.01
+}
+
+test "a station with no gauge is named, and isn't dry" {
+  archive = load(["kew,2026-03-01T00:00Z,24,6,0", "Ayr,2026-03-01T00:00Z,48,6,0"])
+  day = by_lead(archive, 1)[0]
+  expect day.scores is none
+  expect day.exclusions == [:gap]
+  expect stations_without_gauge(archive) == ["kew"]
+}
