@@ -1,4 +1,6 @@
 // Decides from one gauge's readings whether it rained in a window.
+part proofs/gauge
+
 import ./periods { Coverage, Period }
 
 // Rainfall, in whichever unit the user's files and threshold share.
@@ -12,39 +14,81 @@ pub type Gauge {
   listed: Coverage,  // by any reading, even a missing one
   measured: Coverage,
 }
+  claim every j in 0..@readings.size {
+    every i in 0..j { @readings[i].period.start <= @readings[j].period.start }
+  }
 
 pub fn Gauge.new(take readings: List<Reading>) -> Gauge {
+  claim is_permutation(result.readings, old readings)
+
   readings.sort_by(reading => reading.period.start)
   listed = Coverage(readings.map(reading => reading.period))
   measured = Coverage(readings.filter_map(reading => reading.amount.map(_ => reading.period)))
   Gauge { readings, listed, measured }
 }
 
+// Says that some run of measured readings fits from `start` to `end` exactly, each starting where
+// the one before it ends, and that their amounts add up to `total` units.
+pub spec fn has_run(readings: [Reading], start: Moment, end: Moment, total: Int) -> Bool {
+  decreases end.micros() - start.micros()
+
+  if end <= start { return end == start and total == 0 }
+  any last in readings {
+    last.period.end == end
+      and last.amount is some(amount)
+      and has_run(readings, start, last.period.start, total - amount.units)
+  }
+}
+
 // The least and the most that any run of readings adds up to, in an Amount's units. They differ
 // only if overlapping readings disagree.
 data Totals { least: i128, most: i128 }
 
-// Adds up the runs of measured readings that fit the window exactly, each reading starting where
-// the one before it ends. Returns none if there's no such run.
+// Adds up the runs that fit the window. Returns none if there's no such run.
 fn Gauge.totals(self, window: Period) -> Totals? {
+  claim if result is some(totals) { are_reached(@readings, window.start, window.end, totals) }
+  claim every total: i128 {
+    if has_run(@readings, window.start, window.end, total) {
+      result is some(totals) and totals.least <= total <= totals.most
+    }
+  }
+
   first = @readings.partition_point(reading => reading.period.start < window.start)
+  after_last = @readings.partition_point(reading => reading.period.start < window.end)
+  starting_inside = @readings[first..after_last]
 
   // The totals from the window's start to each time at which a run ends.
   var reached = Map<Moment, Totals>()
   reached[window.start] = Totals { least: 0, most: 0 }
-  for reading in @readings[first..] {
-    if reading.period.start >= window.end { break }
-    amount = reading.amount else continue
-    before = reached.get(reading.period.start) else continue
-    var after = Totals { least: before.least + amount.units, most: before.most + amount.units }
-    if reached.get(reading.period.end) is some(other) {
-      after = Totals { least: min(after.least, other.least), most: max(after.most, other.most) }
-    }
+  for at, reading in starting_inside {
+    invariant reached.get(window.start) == Totals { least: 0, most: 0 }
+    invariant every end, totals in reached { are_reached(@readings, window.start, end, totals) }
+    invariant every done in starting_inside[..at] { is_added(reached, done) }
 
-    reached[reading.period.end] = after
+    extend_runs(edit reached, reading)
+  }
+
+  prove every total: i128 {
+    if has_run(@readings, window.start, window.end, total) {
+      reached.get(window.end) is some(totals) and totals.least <= total <= totals.most
+    }
+  } by {
+    no_run_is_missed(@readings, reached, window, window.end, total)
   }
 
   reached.get(window.end)
+}
+
+// Adds a measured reading to the runs that end where it starts.
+fn extend_runs(edit reached: Map<Moment, Totals>, reading: Reading) {
+  amount = reading.amount else return
+  before = reached.get(reading.period.start) else return
+  var after = Totals { least: before.least + amount.units, most: before.most + amount.units }
+  if reached.get(reading.period.end) is some(other) {
+    after = Totals { least: min(after.least, other.least), most: max(after.most, other.most) }
+  }
+
+  reached[reading.period.end] = after
 }
 
 // Why a forecast can't be scored.
@@ -64,9 +108,43 @@ fn Gauge.misfit(self, window: Period) -> Exclusion {
 
 pub type Outcome = wet | dry | excluded(Exclusion)
 
+// Says that a reading which has an amount, and lies wholly inside the window, includes this
+// instant.
+pub spec fn is_measured(readings: [Reading], window: Period, instant: Moment) -> Bool {
+  any reading in readings {
+    reading.amount is not none
+      and window.start <= reading.period.start <= instant < reading.period.end <= window.end
+  }
+}
+
 // A window is wet if its total is at least the threshold.
 pub fn Gauge.outcome(self, window: Period, threshold: Amount) -> Outcome {
+  spec has_wet_run = any total: i128 {
+    total >= threshold.units and has_run(@readings, window.start, window.end, total)
+  }
+
+  spec has_dry_run = any total: i128 {
+    total < threshold.units and has_run(@readings, window.start, window.end, total)
+  }
+
+  claim (result is :wet) == (has_wet_run and not has_dry_run)
+  claim (result is :dry) == (has_dry_run and not has_wet_run)
+  claim (result is :excluded(:conflict)) == (has_wet_run and has_dry_run)
+
+  // No instant of a scored window went unmeasured.
+  claim if result is :wet | :dry {
+    every instant: Moment {
+      if window.start <= instant < window.end { is_measured(@readings, window, instant) }
+    }
+  }
+
   totals = @totals(window) else return :excluded(@misfit(window))
+  prove every instant: Moment {
+    if window.start <= instant < window.end { is_measured(@readings, window, instant) }
+  } by {
+    run_has_no_hole(@readings, window, window.end, totals.least, instant)
+  }
+
   if totals.least >= threshold.units {
     :wet
   } else if totals.most < threshold.units {
