@@ -9,15 +9,48 @@ pub data Pair { probability: Probability, rained: Bool }
 pub data Row { probability: Probability, forecasts: Int, wet: Int }
   where forecasts >= 1, 0 <= wet <= forecasts
 
+// The squared gap between a probability and a zero-or-one outcome, in trillionths.
+pub spec fn squared_gap(probability: Probability, rained: Bool) -> Int {
+  gap = probability.units - if rained { 1_000_000 } else { 0 }
+  gap * gap
+}
+
+pub spec fn row_gaps(row: Row) -> Int {
+  row.wet * squared_gap(row.probability, true)
+    + (row.forecasts - row.wet) * squared_gap(row.probability, false)
+}
+
+pub spec fn is_count(row: Row, pairs: [Pair]) -> Bool {
+  row.forecasts == pairs.count(pair => pair.probability == row.probability)
+    and row.wet == pairs.count(pair => pair.probability == row.probability and pair.rained)
+}
+
 // Has a row for each stated probability, lowest first. Wider bins would break the decomposition.
 pub fn reliability_table(pairs: [Pair]) -> List<Row> {
-  var rows = List<Row>()
-  for probability, group in pairs.group_by(pair => pair.probability) {
-    rows.push(Row { probability, forecasts: group.size, wet: group.count(pair => pair.rained) })
+  claim every row in result { is_count(row, pairs) }
+  claim every pair in pairs { result.any(row => row.probability == pair.probability) }
+  claim result.sum(row => row.forecasts) == pairs.size
+  claim result.sum(row_gaps) == pairs.sum(pair => squared_gap(pair.probability, pair.rained))
+
+  var counts = Map<Probability, Row>()
+  for at, pair in pairs {
+    invariant every probability, row in counts {
+      row.probability == probability and is_count(row, pairs[..at])
+    }
+
+    invariant every done in pairs[..at] { counts.has(done.probability) }
+    invariant counts.values().sum(row => row.forecasts) == at
+    invariant counts.values().sum(row_gaps)
+      == pairs[..at].sum(done => squared_gap(done.probability, done.rained))
+
+    wet = if pair.rained { 1 } else { 0 }
+    counts[pair.probability] = match counts.get(pair.probability) {
+      some(row) => Row { ..row, forecasts: row.forecasts + 1, wet: row.wet + wet }
+      none => Row { probability: pair.probability, forecasts: 1, wet }
+    }
   }
 
-  rows.sort_by(row => row.probability)
-  rows
+  counts.values().sorted_by(row => row.probability)
 }
 
 pub type Score = Decimal(4)
@@ -51,16 +84,43 @@ fn Row.miscalibration(self) -> i128 {
 // Rounds the mean of some trillionths to the nearest Score, and a half upward.
 fn mean(total: i128, count: Int) -> Score {
   require count >= 1
+  claim is_mean(result, total, count)
 
   step = i128(count) * trillionths_per_score_unit
   Score.units(Int((2 * total + step).floor_div(2 * step)))
 }
 
+// Says that a score is within half of its last place of `trillionths / count`.
+pub spec fn is_mean(score: Score, trillionths: Int, count: Int) -> Bool {
+  -50_000_000 * count < score.units * 100_000_000 * count - trillionths <= 50_000_000 * count
+}
+
+// Says that the parts match the score, to within one in the last place.
+pub spec fn adds_up(scores: Scores) -> Bool {
+  -1
+    <= scores.reliability.units
+      - scores.resolution.units
+      + scores.uncertainty.units
+      - scores.brier.units
+    <= 1
+}
+
 // Returns none if there's nothing to score.
 pub fn decompose(rows: [Row]) -> Scores? {
+  claim (result is none) == rows.is_empty()
+  claim if result is some(scores) {
+    is_mean(scores.brier, rows.sum(row_gaps), rows.sum(row => row.forecasts))
+  }
+
+  claim if result is some(scores) { adds_up(scores) }
+
   var forecasts = 0, wet = 0
   var squared_error: i128 = 0, miscalibration: i128 = 0, squared_frequency: i128 = 0
-  for row in rows {
+  for at, row in rows {
+    invariant forecasts == rows[..at].sum(done => done.forecasts) and forecasts >= at
+    invariant squared_error == rows[..at].sum(row_gaps)
+    invariant squared_error == miscalibration - squared_frequency + wet * certain * certain
+
     forecasts += row.forecasts
     wet += row.wet
     squared_error += row.squared_error()
