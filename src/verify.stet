@@ -7,6 +7,8 @@ import ./scores { Pair, Probability, Row, Scores }
 data Case { lead: Duration, window_length: Duration, probability: Probability, outcome: Outcome }
 
 fn judge(archive: Archive, threshold: Amount) -> List<Case> {
+  claim result.map(case => case.lead) == archive.forecasts.keys().map(target => target.lead)
+
   gauges = Map.of_pairs(archive.readings.map((station, readings) => (station, Gauge(readings))))
   archive.forecasts.map((target, probability) => Case {
     lead: target.lead,
@@ -19,12 +21,39 @@ fn judge(archive: Archive, threshold: Amount) -> List<Case> {
   })
 }
 
-fn Case.pair(self) -> Pair? {
-  match @outcome {
-    :wet => Pair { probability: @probability, rained: true }
-    :dry => Pair { probability: @probability, rained: false }
-    :excluded(_) => none
+// An excluded forecast adds nothing.
+spec fn case_gap(case: Case) -> Int {
+  match case.outcome {
+    :wet => scores.squared_gap(case.probability, true)
+    :dry => scores.squared_gap(case.probability, false)
+    :excluded(_) => 0
   }
+}
+
+spec fn are_pairs_of(pairs: [Pair], cases: [Case], stated: Probability) -> Bool {
+  wet = cases.count(case => case.probability == stated and case.outcome is :wet)
+  dry = cases.count(case => case.probability == stated and case.outcome is :dry)
+  pairs.count(pair => pair.probability == stated and pair.rained) == wet
+    and pairs.count(pair => pair.probability == stated) == wet + dry
+}
+
+fn scored_pairs(cases: [Case]) -> List<Pair> {
+  claim every stated: Probability { are_pairs_of(result, cases, stated) }
+  claim result.size == cases.count(case => case.outcome is :wet | :dry)
+  claim result.sum(pair => scores.squared_gap(pair.probability, pair.rained)) == cases.sum(case_gap)
+
+  var pairs = List<Pair>()
+  for at, case in cases {
+    invariant every stated: Probability { are_pairs_of(pairs, cases[..at], stated) }
+
+    match case.outcome {
+      :wet => pairs.push(Pair { probability: case.probability, rained: true })
+      :dry => pairs.push(Pair { probability: case.probability, rained: false })
+      :excluded(_) => {}
+    }
+  }
+
+  pairs
 }
 
 fn Case.exclusion(self) -> Exclusion? {
@@ -40,7 +69,29 @@ pub data LeadResult {
 }
 
 fn score_lead(lead: Duration, cases: [Case]) -> LeadResult {
-  rows = scores.reliability_table(cases.filter_map(case => case.pair()))
+  claim result.lead == lead
+  claim result.rows.sum(row => row.forecasts) == cases.count(case => case.outcome is :wet | :dry)
+  claim result.exclusions.size == cases.count(case => case.outcome is :excluded(_))
+  claim result.rows.sum(row => row.forecasts) + result.exclusions.size == cases.size
+
+  claim (result.scores is none) == cases.all(case => case.outcome is :excluded(_))
+  claim if result.scores is some(parts) {
+    scores.adds_up(parts)
+      and scores.is_mean(
+        parts.brier,
+        cases.sum(case_gap),
+        cases.count(case => case.outcome is :wet | :dry),
+      )
+  }
+
+  // A forecast is in the table as dry only if the gauge said so, and likewise as wet.
+  claim every row in result.rows {
+    row.wet == cases.count(case => case.probability == row.probability and case.outcome is :wet)
+      and row.forecasts - row.wet
+        == cases.count(case => case.probability == row.probability and case.outcome is :dry)
+  }
+
+  rows = scores.reliability_table(scored_pairs(cases))
   LeadResult {
     lead,
     window_lengths: Set.of(cases.map(case => case.window_length)).keys().sorted(),
@@ -52,9 +103,16 @@ fn score_lead(lead: Duration, cases: [Case]) -> LeadResult {
 
 // Has a result for each lead time, shortest first.
 pub fn by_lead(archive: Archive, threshold: Amount) -> List<LeadResult> {
+  claim every target, _ in archive.forecasts { result.any(each => each.lead == target.lead) }
+  claim every each in result {
+    each.rows.sum(row => row.forecasts) + each.exclusions.size
+      == archive.forecasts.keys().count(target => target.lead == each.lead)
+  }
+
   groups = judge(archive, threshold).group_by(case => case.lead)
-  var results = groups.map((lead, cases) => score_lead(lead, cases))
-  results.sort_by(result => result.lead)
+  var results = List<LeadResult>()
+  for lead, cases in groups { results.push(score_lead(lead, cases)) }
+  results.sort_by(each => each.lead)
   results
 }
 
