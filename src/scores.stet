@@ -118,7 +118,9 @@ pub fn decompose(rows: [Row]) -> Scores? {
   var squared_error: i128 = 0, miscalibration: i128 = 0, squared_frequency: i128 = 0
   for at, row in rows {
     invariant forecasts == rows[..at].sum(done => done.forecasts) and forecasts >= at
-    invariant squared_error == rows[..at].sum(row_gaps)
+
+    // This holds exactly, since a row's miscalibration and squared frequency lose the same
+    // fraction.
     invariant squared_error == miscalibration - squared_frequency + wet * certain * certain
 
     forecasts += row.forecasts

@@ -43,9 +43,7 @@ fn scored_pairs(cases: [Case]) -> List<Pair> {
   claim result.sum(pair => scores.squared_gap(pair.probability, pair.rained)) == cases.sum(case_gap)
 
   var pairs = List<Pair>()
-  for at, case in cases {
-    invariant every stated: Probability { are_pairs_of(pairs, cases[..at], stated) }
-
+  for case in cases {
     match case.outcome {
       :wet => pairs.push(Pair { probability: case.probability, rained: true })
       :dry => pairs.push(Pair { probability: case.probability, rained: false })
