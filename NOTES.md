@@ -17,3 +17,16 @@
 5. The Brier score is the mean squared gap between probability and outcome.
 6. Reliability minus resolution plus uncertainty matches the score, apart from rounding.
 7. Input that can't be understood stops the run and is pointed out. It's never skipped or guessed at.
+
+## Other rules that a user would notice
+- A forecast that repeats another's station, time of issue, lead and window stops the run, even with
+  the same probability. Repeated readings are harmless.
+- Station names have to match exactly, apart from spaces around them. Column names ignore case.
+- A station with forecasts but no readings is named at the end of the report, and its forecasts are
+  excluded as gaps. Files with no forecasts at all are an error.
+- An excluded forecast gets one reason, the first that applies of gap, missing and overhang.
+- A reading that's marked missing doesn't exclude a window that other, measured readings fit.
+- The reliability table has a row for each distinct probability, with no wider bins.
+- A lead time with nothing to score shows `-` for its scores, and the run still succeeds.
+- The threshold has to be above 0, with at most six decimal places.
+- A day in `lead` or `window` is always 24 hours, even across a clock change.
