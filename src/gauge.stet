@@ -117,6 +117,23 @@ pub spec fn is_measured(readings: [Reading], window: Period, instant: Moment) ->
   }
 }
 
+// Says that every instant of the window is in some reading, even a missing one.
+pub spec fn is_listed(readings: [Reading], window: Period) -> Bool {
+  every instant: Moment {
+    if window.start <= instant < window.end {
+      any reading in readings { reading.period.start <= instant < reading.period.end }
+    }
+  }
+}
+
+// Says that a reading which is marked as missing shares some time with the window.
+pub spec fn has_outage(readings: [Reading], window: Period) -> Bool {
+  any reading in readings {
+    reading.amount is none
+      and max(reading.period.start, window.start) < min(reading.period.end, window.end)
+  }
+}
+
 // A window is wet if its total is at least the threshold.
 pub fn Gauge.outcome(self, window: Period, threshold: Amount) -> Outcome {
   spec has_wet_run = any total: i128 {
@@ -130,6 +147,17 @@ pub fn Gauge.outcome(self, window: Period, threshold: Amount) -> Outcome {
   claim (result is :wet) == (has_wet_run and not has_dry_run)
   claim (result is :dry) == (has_dry_run and not has_wet_run)
   claim (result is :excluded(:conflict)) == (has_wet_run and has_dry_run)
+
+  // If no run fits, the reason is the first that applies of gap, missing and overhang.
+  claim if not (has_wet_run or has_dry_run) {
+    if not is_listed(@readings, window) {
+      result is :excluded(:gap)
+    } else if has_outage(@readings, window) {
+      result is :excluded(:missing)
+    } else {
+      result is :excluded(:overhang)
+    }
+  }
 
   // No instant of a scored window went unmeasured.
   claim if result is :wet | :dry {
@@ -151,5 +179,14 @@ pub fn Gauge.outcome(self, window: Period, threshold: Amount) -> Outcome {
     :dry
   } else {
     :excluded(:conflict)
+  }
+}
+
+// More readings never hide an outage. They can only let its window be scored, or show a conflict.
+pub proof fn outage_stays_missing(before: Gauge, after: Gauge, window: Period, threshold: Amount) {
+  require every reading in before.readings { after.readings.has(reading) }
+
+  claim if before.outcome(window, threshold) is :excluded(:missing) {
+    after.outcome(window, threshold) is not :excluded(:gap | :overhang)
   }
 }

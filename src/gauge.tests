@@ -82,7 +82,7 @@ fn model_misfit(rows: [Row], start: Int, end: Int) -> Exclusion {
   for hour in start..end {
     during = rows.filter(row => row.start <= hour < row.start + row.length)
     if during.is_empty() { return :gap }
-    if during.all(row => row.rain is none) { reason = :missing }
+    if during.any(row => row.rain is none) { reason = :missing }
   }
 
   reason

@@ -8,7 +8,7 @@ import random
 import re
 import subprocess
 import sys
-from collections import Counter
+from collections import Counter, defaultdict
 from datetime import datetime, timedelta, timezone
 from fractions import Fraction
 from functools import cache
@@ -29,31 +29,45 @@ def timestamp(hour, offset):
 
 
 def make_gauge(station, lines):
-    """Returns each listed hour's reading as (start, end, tenths). None of them overlap."""
-    length = random.choice([1, 1, 1, 3, 6, 24])
+    """Returns the readings that include each hour, as (start, end, tenths).
+
+    Some gauges also have daily totals, which overlap their other readings.
+    """
+    lengths = random.choice([[1], [1], [1, 24], [3], [6], [6, 24], [24]])
     offset = random.choice([0, 1, -8])
-    by_hour = {}
-    for start in range(0, HOURS, length):
-        if random.random() < 0.005:
-            continue
-        tenths = None if random.random() < 0.005 else random.choice([0] * 12 + [1, 2, 17])
-        amount = "NA" if tenths is None else tenths / 10
-        end = start + length
-        lines.append(f"{station},{timestamp(start, offset)},{timestamp(end, offset)},{amount}\n")
-        by_hour.update((hour, (start, end, tenths)) for hour in range(start, end))
+    by_hour = defaultdict(list)
+    for length in lengths:
+        for start in range(0, HOURS, length):
+            if random.random() < 0.005:
+                continue
+            tenths = None if random.random() < 0.005 else random.choice([0] * 12 + [1, 2, 17])
+            amount = "NA" if tenths is None else tenths / 10
+            end = start + length
+            period = f"{timestamp(start, offset)},{timestamp(end, offset)}"
+            lines.append(f"{station},{period},{amount}\n")
+            for hour in range(start, end):
+                by_hour[hour].append((start, end, tenths))
     return by_hour
 
 
 def outcome(by_hour, start):
     """Returns 1 for wet, 0 for dry, or the reason for exclusion."""
-    readings = {by_hour.get(hour) for hour in range(start, start + WINDOW)}
-    if None in readings:
+    end = start + WINDOW
+    readings = {reading for hour in range(start, end) for reading in by_hour[hour]}
+
+    # A daily total is longer than a window, so the readings inside one never overlap.
+    inside = [
+        (last - first, tenths)
+        for first, last, tenths in readings
+        if start <= first and last <= end and tenths is not None
+    ]
+    if sum(length for length, _ in inside) == WINDOW:
+        return int(sum(tenths for _, tenths in inside) >= THRESHOLD_TENTHS)
+    if not all(by_hour[hour] for hour in range(start, end)):
         return "gap"
     if any(tenths is None for _, _, tenths in readings):
         return "missing"
-    if any(first < start or last > start + WINDOW for first, last, _ in readings):
-        return "overhang"
-    return int(sum(tenths for _, _, tenths in readings) >= THRESHOLD_TENTHS)
+    return "overhang"
 
 
 def rounded(fraction):
