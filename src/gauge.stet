@@ -11,8 +11,8 @@ pub data Reading { period: Period, amount: Amount? }
 
 pub type Gauge {
   pub readonly readings: List<Reading>,
-  listed: Coverage,  // by any reading, even a missing one
-  measured: Coverage,
+  listed: Coverage,   // by any reading, even a missing one
+  outages: Coverage,  // by the readings that are marked as missing
 }
   claim every j in 0..@readings.size {
     every i in 0..j { @readings[i].period.start <= @readings[j].period.start }
@@ -23,8 +23,9 @@ pub fn Gauge.new(take readings: List<Reading>) -> Gauge {
 
   readings.sort_by(reading => reading.period.start)
   listed = Coverage(readings.map(reading => reading.period))
-  measured = Coverage(readings.filter_map(reading => reading.amount.map(_ => reading.period)))
-  Gauge { readings, listed, measured }
+  missing = readings.filter(reading => reading.amount is none)
+  outages = Coverage(missing.map(reading => reading.period))
+  Gauge { readings, listed, outages }
 }
 
 // Says that some run of measured readings fits from `start` to `end` exactly, each starting where
@@ -102,7 +103,7 @@ pub table Exclusion | meaning: Str {
 // Explains why no run of measured readings fits the window.
 fn Gauge.misfit(self, window: Period) -> Exclusion {
   if not @listed.covers(window) { return :gap }
-  if not @measured.covers(window) { return :missing }
+  if @outages.overlaps(window) { return :missing }
   :overhang
 }
 

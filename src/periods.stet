@@ -1,4 +1,4 @@
-// Periods of time, and whether several of them together cover another.
+// Periods of time, and whether several of them together cover or overlap another.
 
 // The time from `start` up to `end`. The next period may start at this one's end.
 pub data Period { start: Moment, end: Moment } where start < end
@@ -23,4 +23,10 @@ pub fn Coverage.new(take periods: List<Period>) -> Coverage {
 pub fn Coverage.covers(self, window: Period) -> Bool {
   at = @stretches.partition_point(stretch => stretch.end < window.end)
   @stretches.get(at) is some(stretch) and stretch.start <= window.start
+}
+
+// A stretch that only touches the window's start or end doesn't overlap it.
+pub fn Coverage.overlaps(self, window: Period) -> Bool {
+  at = @stretches.partition_point(stretch => stretch.end <= window.start)
+  @stretches.get(at) is some(stretch) and stretch.start < window.end
 }
