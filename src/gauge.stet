@@ -17,6 +17,15 @@ pub type Gauge {
   claim every j in 0..@readings.size {
     every i in 0..j { @readings[i].period.start <= @readings[j].period.start }
   }
+  claim every instant: Moment {
+    periods.includes(@listed.stretches, instant)
+      == any reading in @readings { reading.period.start <= instant < reading.period.end }
+  }
+  claim every instant: Moment {
+    periods.includes(@outages.stretches, instant) == any reading in @readings {
+      reading.amount is none and reading.period.start <= instant < reading.period.end
+    }
+  }
 
 pub fn Gauge.new(take readings: List<Reading>) -> Gauge {
   claim is_permutation(result.readings, old readings)
