@@ -10,13 +10,9 @@ pub spec fn includes(periods: [Period], instant: Moment) -> Bool {
 
 // The time that some periods cover, as stretches that are in order and don't touch.
 pub type Coverage { pub readonly stretches: List<Period> }
-  claim are_apart(@stretches)
-
-spec fn are_apart(stretches: [Period]) -> Bool {
-  every j in 0..stretches.size {
-    every i in 0..j { stretches[i].end < stretches[j].start }
+  claim every j in 0..@stretches.size {
+    every i in 0..j { @stretches[i].end < @stretches[j].start }
   }
-}
 
 pub fn Coverage.new(take periods: List<Period>) -> Coverage {
   claim every instant: Moment {
@@ -26,11 +22,6 @@ pub fn Coverage.new(take periods: List<Period>) -> Coverage {
   periods.sort_by(period => period.start)
   var stretches = List<Period>()
   for at, period in periods {
-    invariant are_apart(stretches)
-    invariant if stretches.last() is some(last) {
-      every later in periods[at..] { last.start <= later.start }
-    }
-
     invariant every instant: Moment {
       includes(stretches, instant) == includes(periods[..at], instant)
     }
