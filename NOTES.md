@@ -1,12 +1,7 @@
 # Notes
 
 ## Open questions about the spec
-- **Is a total that equals the threshold rain?** Here it is, as in "0.2 mm or more".
-- **Should windows of different lengths be scored together?** The spec groups by lead time alone,
-  so they are, and the report names the lengths that each lead time pools.
-- **What if a gauge's readings overlap,** as hourly amounts and daily totals do? Any run of readings
-  that fits the window exactly will do. If one run says wet and another says dry, the forecast is
-  excluded as a conflict.
+None.
 
 ## Rules that must always hold
 1. A forecast is scored only when readings from its own station cover its exact window, with no gap
@@ -17,15 +12,26 @@
 5. The Brier score is the mean squared gap between probability and outcome.
 6. Reliability minus resolution plus uncertainty matches the score, apart from rounding.
 7. Input that can't be understood stops the run and is pointed out. It's never skipped or guessed at.
+8. Adding a measured reading never moves a forecast from `missing` to `overhang`.
 
 ## Other rules that a user would notice
+- A total that equals the threshold is rain, as in "0.2 mm or more".
+- A lead time pools windows of different lengths, and the report names the lengths.
+- A gauge's readings may overlap, as hourly amounts and daily totals do. Any run of measured readings
+  that fits the window exactly will do. If one run says wet and another says dry, the forecast is
+  excluded as a conflict.
 - A forecast that repeats another's station, time of issue, lead and window stops the run, even with
   the same probability. Repeated readings are harmless.
 - Station names have to match exactly, apart from spaces around them. Column names ignore case.
 - A station with forecasts but no readings is named at the end of the report, and its forecasts are
   excluded as gaps. Files with no forecasts at all are an error.
-- An excluded forecast gets one reason, the first that applies of gap, missing and overhang.
-- A reading that's marked missing doesn't exclude a window that other, measured readings fit.
+- When no run of measured readings fits a window, the reason is the first of these that applies:
+  1. `gap`: some of the window has no reading listed.
+  2. `missing`: a reading that's marked as missing shares some time with the window, whatever other
+     readings cover that time. One that only touches the window's start or end shares none.
+  3. `overhang`.
+- A window that measured readings fit is scored, or excluded as a conflict, whatever is marked as
+  missing.
 - The reliability table has a row for each distinct probability, with no wider bins.
 - A lead time with nothing to score shows `-` for its scores, and the run still succeeds.
 - The threshold has to be above 0, with at most six decimal places.

@@ -65,6 +65,10 @@ and 1.4 GB.
 - A window is wet or dry exactly when measured readings fit it end to end, with no gap or overhang,
   and every such run of readings falls on that side of the threshold. So every instant of a scored
   window was measured, and no rain is counted twice.
+- A window that no run of measured readings fits is a gap if some of it has no reading listed.
+  Otherwise it's missing if a reading that's marked as missing shares some time with it, and an
+  overhang if none does.
+- Adding readings to a gauge never turns a missing window into an overhang or a gap.
 - Under each lead time, the scored and the excluded add up to the forecasts that have that lead time.
 - A lead time's reliability table counts just its wet and dry outcomes, by stated probability.
   Excluded forecasts never reach the table or the Brier score.
@@ -77,7 +81,8 @@ These hold for every run that finishes.
 
 - Reading the files, handing each forecast's window and probability to its own station's gauge, and
   printing the report, including its frequencies.
-- Whether an uncovered window is called a gap, missing or an overhang.
+- Calling a forecast a gap when its station has no readings at all, and tallying the excluded
+  forecasts by reason.
 - That each of the three parts follows its own textbook formula.
 
 test/season.py checks all the numbers in a season's report against exact fractions, and needs Python 3.
