@@ -13,6 +13,11 @@ pub type Archive {
   pub readonly forecasts: Map<Target, Probability> = Map(),
   pub readonly readings: Map<Text, List<Reading>> = Map(),  // by station
 }
+  claim every _, readings in @readings { not readings.is_empty() }
+
+pub spec fn Archive.readings_at(self, station: Str) -> [Reading] {
+  if @readings.get(station) is some(readings) { readings } else { [] }
+}
 
 pub data BadInput { line: Int, message: Text }
 

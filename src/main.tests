@@ -193,3 +193,32 @@ test "each station's reason comes from its own readings" with scenarios {
     """
   expect_report(forecasts, readings, summary, section)
 }
+
+test "stations with no readings are named once each, in order, and are gaps" with scenarios {
+  forecasts = [
+    "kew,2026-03-01T06:00Z,24,12,0",
+    "Kew,2026-03-01T06:00Z,24,12,0.8",
+    "Ayr,2026-03-01T06:00Z,24,12,0",
+    "Ayr,2026-03-02T06:00Z,24,12,0",
+  ]
+  readings = [
+    // Kew has a reading, though it's missing, and Lille has no forecasts. So neither is named.
+    "Kew,2026-03-02T06:00Z,2026-03-02T18:00Z,NA",
+    "Lille,2026-03-02T06:00Z,2026-03-02T18:00Z,0",
+  ]
+  summary = """
+    Lead  Scored  Excluded  Brier  Reliability  Resolution  Uncertainty
+     24h       0         4      -            -           -            -
+    """
+  sections = """
+    Lead 24h (windows of 12h)
+    Nothing could be scored.
+    Excluded 3 (gap): no reading is listed for some or all of the window
+    Excluded 1 (missing): a reading in the window is marked as missing
+
+    Stations with forecasts but no readings:
+      Ayr
+      kew
+    """
+  expect_report(forecasts, readings, summary, sections)
+}

@@ -116,8 +116,23 @@ pub fn by_lead(archive: Archive, threshold: Amount) -> List<LeadResult> {
 
 // Lists the stations that have forecasts but no readings at all, which is often a misspelling.
 pub fn stations_without_gauge(archive: Archive) -> List<Text> {
+  claim every station: Text {
+    result.has(station)
+      == (archive.readings_at(station).is_empty()
+        and any target, _ in archive.forecasts { target.station == station })
+  }
+
   var stations = Set<Text>()
   for target, _ in archive.forecasts {
+    invariant every station in stations {
+      not archive.readings.has(station)
+        and any named, _ in archive.forecasts { named.station == station }
+    }
+
+    invariant every done, _ in archive.forecasts {
+      _rest.has(done) or archive.readings.has(done.station) or stations.has(done.station)
+    }
+
     if not archive.readings.has(target.station) { stations.add(target.station) }
   }
 
