@@ -1,4 +1,5 @@
 // The reliability table, the Brier score and its three parts (Murphy, 1973).
+part proofs/scores
 
 pub type Probability = Decimal(6) where 0 <= it <= 1
 
@@ -105,6 +106,43 @@ pub spec fn adds_up(scores: Scores) -> Bool {
     <= 1
 }
 
+// The textbook's formulas, for a row of n forecasts of probability p that saw rain with frequency
+// f, where b is the frequency over all the rows. Each term is in trillionths, rounded down.
+
+// n (p - f)²
+pub spec fn reliability_term(row: Row) -> Int {
+  gap = row.forecasts * row.probability.units - row.wet * 1_000_000  // n (p - f)
+  gap * gap / row.forecasts
+}
+
+// n (f - b)²
+pub spec fn resolution_term(row: Row, all_forecasts: Int, all_wet: Int) -> Int {
+  if all_forecasts < 1 { return 0 }
+  gap = (row.wet * all_forecasts - all_wet * row.forecasts) * 1_000_000  // n N (f - b)
+  gap * gap / (row.forecasts * all_forecasts * all_forecasts)
+}
+
+// N b (1 - b), for all N forecasts
+pub spec fn uncertainty_term(all_forecasts: Int, all_wet: Int) -> Int {
+  if all_forecasts < 1 { return 0 }
+  all_wet * (all_forecasts - all_wet) * 1_000_000_000_000 / all_forecasts
+}
+
+// Like `is_mean`, but allows a trillionth more for the terms that were rounded down.
+pub spec fn is_near_mean(score: Score, trillionths: Int, count: Int) -> Bool {
+  -50_000_001 * count <= score.units * 100_000_000 * count - trillionths <= 50_000_001 * count
+}
+
+// Says that each of the three parts follows its own formula.
+pub spec fn are_parts_of(scores: Scores, rows: [Row]) -> Bool {
+  forecasts = rows.sum(row => row.forecasts)
+  wet = rows.sum(row => row.wet)
+  resolution = rows.sum(row => resolution_term(row, forecasts, wet))
+  is_near_mean(scores.reliability, rows.sum(reliability_term), forecasts)
+    and is_near_mean(scores.resolution, resolution, forecasts)
+    and is_near_mean(scores.uncertainty, uncertainty_term(forecasts, wet), forecasts)
+}
+
 // Returns none if there's nothing to score.
 pub fn decompose(rows: [Row]) -> Scores? {
   claim (result is none) == rows.is_empty()
@@ -113,11 +151,15 @@ pub fn decompose(rows: [Row]) -> Scores? {
   }
 
   claim if result is some(scores) { adds_up(scores) }
+  claim if result is some(scores) { are_parts_of(scores, rows) }
 
   var forecasts = 0, wet = 0
   var squared_error: i128 = 0, miscalibration: i128 = 0, squared_frequency: i128 = 0
   for at, row in rows {
     invariant forecasts == rows[..at].sum(done => done.forecasts) and forecasts >= at
+    invariant wet == rows[..at].sum(done => done.wet) and 0 <= wet <= forecasts
+    invariant miscalibration == rows[..at].sum(reliability_term)
+    invariant squared_frequency == rows[..at].sum(frequency_term)
 
     // This holds exactly, since a row's miscalibration and squared frequency lose the same
     // fraction.
@@ -135,6 +177,8 @@ pub fn decompose(rows: [Row]) -> Scores? {
   // Resolution is the variance of the rows' rain frequencies, and uncertainty that of the outcomes.
   // Each is a mean square less the square of the same mean, the overall frequency of rain.
   squared_base_rate = squares_of_mean(i128(wet) * certain, forecasts)
+  proof resolution_is_a_variance(rows, forecasts, wet, squared_base_rate)
+  proof uncertainty_is_a_variance(forecasts, wet, squared_base_rate)
   Scores {
     brier: mean(squared_error, forecasts),
     reliability: mean(miscalibration, forecasts),
