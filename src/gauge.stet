@@ -144,30 +144,26 @@ pub spec fn has_outage(readings: [Reading], window: Period) -> Bool {
   }
 }
 
-// A window is wet if its total is at least the threshold.
+// What some readings say of a window, which is wet if its total is at least the threshold. If no
+// run fits it, the reason is the first that applies of gap, missing and overhang.
+pub spec fn outcome_of(readings: [Reading], window: Period, threshold: Amount) -> Outcome {
+  has_wet_run = any total: i128 {
+    total >= threshold.units and has_run(readings, window.start, window.end, total)
+  }
+
+  has_dry_run = any total: i128 {
+    total < threshold.units and has_run(readings, window.start, window.end, total)
+  }
+
+  if has_wet_run and has_dry_run { return :excluded(:conflict) }
+  if has_wet_run { return :wet }
+  if has_dry_run { return :dry }
+  if not is_listed(readings, window) { return :excluded(:gap) }
+  if has_outage(readings, window) { :excluded(:missing) } else { :excluded(:overhang) }
+}
+
 pub fn Gauge.outcome(self, window: Period, threshold: Amount) -> Outcome {
-  spec has_wet_run = any total: i128 {
-    total >= threshold.units and has_run(@readings, window.start, window.end, total)
-  }
-
-  spec has_dry_run = any total: i128 {
-    total < threshold.units and has_run(@readings, window.start, window.end, total)
-  }
-
-  claim (result is :wet) == (has_wet_run and not has_dry_run)
-  claim (result is :dry) == (has_dry_run and not has_wet_run)
-  claim (result is :excluded(:conflict)) == (has_wet_run and has_dry_run)
-
-  // If no run fits, the reason is the first that applies of gap, missing and overhang.
-  claim if not (has_wet_run or has_dry_run) {
-    if not is_listed(@readings, window) {
-      result is :excluded(:gap)
-    } else if has_outage(@readings, window) {
-      result is :excluded(:missing)
-    } else {
-      result is :excluded(:overhang)
-    }
-  }
+  claim result == outcome_of(@readings, window, threshold)
 
   // No instant of a scored window went unmeasured.
   claim if result is :wet | :dry {
@@ -190,6 +186,28 @@ pub fn Gauge.outcome(self, window: Period, threshold: Amount) -> Outcome {
   } else {
     :excluded(:conflict)
   }
+}
+
+// The order of the readings makes no difference, and nor does repeating one.
+pub proof fn order_is_ignored(a: [Reading], b: [Reading], window: Period, threshold: Amount) {
+  require have_same_members(a, b)
+  claim outcome_of(a, window, threshold) == outcome_of(b, window, threshold)
+
+  prove every total: i128 {
+    has_run(a, window.start, window.end, total) == has_run(b, window.start, window.end, total)
+  } by {
+    run_carries_over(a, b, window.start, window.end, total)
+    run_carries_over(b, a, window.start, window.end, total)
+  }
+}
+
+pub spec fn have_same_members(a: [Reading], b: [Reading]) -> Bool {
+  (every reading in a { b.has(reading) }) and (every reading in b { a.has(reading) })
+}
+
+// With no readings at all, every window is a gap.
+pub proof fn no_readings_is_a_gap(window: Period, threshold: Amount) {
+  claim outcome_of([], window, threshold) is :excluded(:gap)
 }
 
 // More readings never hide an outage. They can only let its window be scored, or show a conflict.

@@ -64,3 +64,18 @@ proof fn run_has_no_hole(
     run_has_no_hole(readings, window, reading.period.start, total - amount.units, instant)
   }
 }
+
+proof fn run_carries_over(from: [Reading], to: [Reading], start: Moment, end: Moment, total: Int) {
+  require every reading in from { to.has(reading) }
+  claim if has_run(from, start, end, total) { has_run(to, start, end, total) }
+  decreases end.micros() - start.micros()
+
+  last = from.first_where(
+    last => last.period.end == end
+      and last.amount is some(amount)
+      and has_run(from, start, last.period.start, total - amount.units)
+  )
+  if start < end and last is some(reading) and reading.amount is some(amount) {
+    run_carries_over(from, to, start, reading.period.start, total - amount.units)
+  }
+}
