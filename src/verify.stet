@@ -4,18 +4,65 @@ import ./gauge { Amount, Exclusion, Gauge, Outcome }
 import ./scores { Pair, Probability, Row, Scores }
 
 // A forecast, and what the gauge says of its window.
-data Case { lead: Duration, window_length: Duration, probability: Probability, outcome: Outcome }
+pub data Case {
+  lead: Duration,
+  window_length: Duration,
+  probability: Probability,
+  outcome: Outcome,
+}
+
+// Each forecast, with what all the readings of its own station say of its window.
+pub spec fn cases_of(archive: Archive, threshold: Amount) -> [Case] {
+  archive.forecasts.entry_list().map(forecast => Case {
+    lead: forecast.key.lead,
+    window_length: forecast.key.window.end - forecast.key.window.start,
+    probability: forecast.value,
+    outcome: gauge.outcome_of(
+      archive.readings_at(forecast.key.station),
+      forecast.key.window,
+      threshold,
+    ),
+  })
+}
+
+fn gauges_by_station(archive: Archive) -> Map<Text, Gauge> {
+  claim every station, _ in archive.readings { result.has(station) }
+  claim every station, built in result {
+    gauge.have_same_members(built.readings, archive.readings_at(station))
+  }
+
+  Map.of_pairs(archive.readings.map((station, readings) => (station, Gauge(readings))))
+}
 
 fn judge(archive: Archive, threshold: Amount) -> List<Case> {
   claim result.map(case => case.lead) == archive.forecasts.keys().map(target => target.lead)
+  claim result == cases_of(archive, threshold)
 
-  gauges = Map.of_pairs(archive.readings.map((station, readings) => (station, Gauge(readings))))
+  gauges = gauges_by_station(archive)
+  prove every target, _ in archive.forecasts {
+    gauge.outcome_of(archive.readings_at(target.station), target.window, threshold)
+      == match gauges.get(target.station) {
+        some(built) => gauge.outcome_of(built.readings, target.window, threshold)
+        none => :excluded(:gap)
+      }
+  } by {
+    gauge.no_readings_is_a_gap(target.window, threshold)
+    if gauges.get(target.station) is some(built) {
+      gauge.order_is_ignored(
+        built.readings,
+        archive.readings_at(target.station),
+        target.window,
+        threshold,
+      )
+    }
+  }
+
   archive.forecasts.map((target, probability) => Case {
     lead: target.lead,
     window_length: target.window.end - target.window.start,
     probability,
     outcome: match gauges.get(target.station) {
-      some(gauge) => gauge.outcome(target.window, threshold)
+      some(built) => built.outcome(target.window, threshold)
       none => :excluded(:gap)
     },
   })
