@@ -26,8 +26,16 @@ pub spec fn is_count(row: Row, pairs: [Pair]) -> Bool {
     and row.wet == pairs.count(pair => pair.probability == row.probability and pair.rained)
 }
 
+// Says that the lowest probability comes first, and that none has two rows.
+pub spec fn is_in_order(rows: [Row]) -> Bool {
+  every j in 0..rows.size {
+    every i in 0..j { rows[i].probability < rows[j].probability }
+  }
+}
+
 // Has a row for each stated probability, lowest first. Wider bins would break the decomposition.
 pub fn reliability_table(pairs: [Pair]) -> List<Row> {
+  claim is_in_order(result)
   claim every row in result { is_count(row, pairs) }
   claim every pair in pairs { result.any(row => row.probability == pair.probability) }
   claim result.sum(row => row.forecasts) == pairs.size

@@ -69,7 +69,7 @@ fn judge(archive: Archive, threshold: Amount) -> List<Case> {
 }
 
 // An excluded forecast adds nothing.
-spec fn case_gap(case: Case) -> Int {
+pub spec fn case_gap(case: Case) -> Int {
   match case.outcome {
     :wet => scores.squared_gap(case.probability, true)
     :dry => scores.squared_gap(case.probability, false)
@@ -101,8 +101,26 @@ fn scored_pairs(cases: [Case]) -> List<Pair> {
   pairs
 }
 
-fn Case.exclusion(self) -> Exclusion? {
-  if @outcome is :excluded(reason) { reason } else { none }
+fn exclusions(cases: [Case]) -> List<Exclusion> {
+  claim is_tally_of(result, cases)
+  claim result.size == cases.count(case => case.outcome is :excluded(_))
+
+  var reasons = List<Exclusion>()
+  for at, case in cases {
+    invariant is_tally_of(reasons, cases[..at])
+
+    if case.outcome is :excluded(reason) { reasons.push(reason) }
+  }
+
+  reasons
+}
+
+fn window_lengths(cases: [Case]) -> List<Duration> {
+  claim are_lengths_of(result, cases)
+
+  lengths = cases.map(case => case.window_length)
+  prove are_lengths_of(lengths, cases)
+  Set.of(lengths).keys().sorted()
 }
 
 pub data LeadResult {
@@ -113,52 +131,110 @@ pub data LeadResult {
   exclusions: List<Exclusion>,  // one for each excluded forecast
 }
 
+pub spec fn count_stating(cases: [Case], stated: Probability, outcome: Outcome) -> Int {
+  cases.count(case => case.probability == stated and case.outcome == outcome)
+}
+
+// Says that the rows have each scored case once, as wet or dry, and that they have nothing else.
+pub spec fn is_table_of(rows: [Row], cases: [Case]) -> Bool {
+  scores.is_in_order(rows)
+    and rows.sum(row => row.forecasts) == cases.count(case => case.outcome is :wet | :dry)
+    and every row in rows {
+      row.wet == count_stating(cases, row.probability, :wet)
+        and row.forecasts - row.wet == count_stating(cases, row.probability, :dry)
+    }
+}
+
+pub spec fn are_scores_of(found: Scores?, rows: [Row], cases: [Case]) -> Bool {
+  parts = found else return cases.all(case => case.outcome is :excluded(_))
+  scored = cases.count(case => case.outcome is :wet | :dry)
+  scores.is_mean(parts.brier, cases.sum(case_gap), scored)
+    and scores.are_parts_of(parts, rows)
+    and scores.adds_up(parts)
+}
+
+pub spec fn is_tally_of(exclusions: [Exclusion], cases: [Case]) -> Bool {
+  every reason: Exclusion {
+    exclusions.count(each => each == reason)
+      == cases.count(case => case.outcome == :excluded(reason))
+  }
+}
+
+pub spec fn are_lengths_of(lengths: [Duration], cases: [Case]) -> Bool {
+  every length: Duration {
+    lengths.has(length) == cases.any(case => case.window_length == length)
+  }
+}
+
+pub spec fn is_result_of(found: LeadResult, cases: [Case]) -> Bool {
+  opaque
+  is_table_of(found.rows, cases)
+    and are_scores_of(found.scores, found.rows, cases)
+    and is_tally_of(found.exclusions, cases)
+    and are_lengths_of(found.window_lengths, cases)
+}
+
 fn score_lead(lead: Duration, cases: [Case]) -> LeadResult {
   claim result.lead == lead
-  claim result.rows.sum(row => row.forecasts) == cases.count(case => case.outcome is :wet | :dry)
+  claim is_result_of(result, cases)
   claim result.exclusions.size == cases.count(case => case.outcome is :excluded(_))
   claim result.rows.sum(row => row.forecasts) + result.exclusions.size == cases.size
-
   claim (result.scores is none) == cases.all(case => case.outcome is :excluded(_))
-  claim if result.scores is some(parts) {
-    scores.adds_up(parts)
-      and scores.is_mean(
-        parts.brier,
-        cases.sum(case_gap),
-        cases.count(case => case.outcome is :wet | :dry),
-      )
-  }
-
-  // A forecast is in the table as dry only if the gauge said so, and likewise as wet.
-  claim every row in result.rows {
-    row.wet == cases.count(case => case.probability == row.probability and case.outcome is :wet)
-      and row.forecasts - row.wet
-        == cases.count(case => case.probability == row.probability and case.outcome is :dry)
-  }
 
   rows = scores.reliability_table(scored_pairs(cases))
   LeadResult {
     lead,
-    window_lengths: Set.of(cases.map(case => case.window_length)).keys().sorted(),
+    window_lengths: window_lengths(cases),
     scores: scores.decompose(rows),
     rows,
-    exclusions: cases.filter_map(case => case.exclusion()),
+    exclusions: exclusions(cases),
   }
 }
 
-// Has a result for each lead time, shortest first.
+// Says that there's one result for each lead time, shortest first, from just that lead's cases.
+pub spec fn are_results_of(results: [LeadResult], cases: [Case]) -> Bool {
+  (every j in 0..results.size {
+    every i in 0..j { results[i].lead < results[j].lead }
+  })
+    and (every case in cases { results.any(each => each.lead == case.lead) })
+    and every each in results {
+      cases.any(case => case.lead == each.lead)
+        and is_result_of(each, cases.filter(case => case.lead == each.lead))
+    }
+}
+
+fn score_leads(cases: [Case]) -> List<LeadResult> {
+  claim are_results_of(result, cases)
+  claim every each in result {
+    each.rows.sum(row => row.forecasts) + each.exclusions.size
+      == cases.count(case => case.lead == each.lead)
+  }
+
+  groups = cases.group_by(case => case.lead)
+  var results = List<LeadResult>()
+  for lead, group in groups {
+    invariant every each in results {
+      groups.has(each.lead)
+        and not _rest.has(each.lead)
+        and is_result_of(each, cases.filter(case => case.lead == each.lead))
+    }
+
+    results.push(score_lead(lead, group))
+  }
+
+  results.sort_by(each => each.lead)
+  results
+}
+
 pub fn by_lead(archive: Archive, threshold: Amount) -> List<LeadResult> {
+  claim are_results_of(result, cases_of(archive, threshold))
   claim every target, _ in archive.forecasts { result.any(each => each.lead == target.lead) }
   claim every each in result {
     each.rows.sum(row => row.forecasts) + each.exclusions.size
       == archive.forecasts.keys().count(target => target.lead == each.lead)
   }
 
-  groups = judge(archive, threshold).group_by(case => case.lead)
-  var results = List<LeadResult>()
-  for lead, cases in groups { results.push(score_lead(lead, cases)) }
-  results.sort_by(each => each.lead)
-  results
+  score_leads(judge(archive, threshold))
 }
 
 // Lists the stations that have forecasts but no readings at all, which is often a misspelling.
