@@ -127,6 +127,12 @@ pub spec fn is_measured(readings: [Reading], window: Period, instant: Moment) ->
   }
 }
 
+pub spec fn is_fully_measured(readings: [Reading], window: Period) -> Bool {
+  every instant: Moment {
+    if window.start <= instant < window.end { is_measured(readings, window, instant) }
+  }
+}
+
 // Says that every instant of the window is in some reading, even a missing one.
 pub spec fn is_listed(readings: [Reading], window: Period) -> Bool {
   every instant: Moment {
@@ -166,25 +172,33 @@ pub fn Gauge.outcome(self, window: Period, threshold: Amount) -> Outcome {
   claim result == outcome_of(@readings, window, threshold)
 
   // No instant of a scored window went unmeasured.
-  claim if result is :wet | :dry {
-    every instant: Moment {
-      if window.start <= instant < window.end { is_measured(@readings, window, instant) }
-    }
-  }
+  claim if result is :wet | :dry { is_fully_measured(@readings, window) }
 
+  proof scored_was_measured(@readings, window, threshold)
   totals = @totals(window) else return :excluded(@misfit(window))
-  prove every instant: Moment {
-    if window.start <= instant < window.end { is_measured(@readings, window, instant) }
-  } by {
-    run_has_no_hole(@readings, window, window.end, totals.least, instant)
-  }
-
   if totals.least >= threshold.units {
     :wet
   } else if totals.most < threshold.units {
     :dry
   } else {
     :excluded(:conflict)
+  }
+}
+
+pub proof fn scored_was_measured(readings: [Reading], window: Period, threshold: Amount) {
+  claim if outcome_of(readings, window, threshold) is :wet | :dry {
+    is_fully_measured(readings, window)
+  }
+
+  prove every total: i128 {
+    every instant: Moment {
+      if has_run(readings, window.start, window.end, total)
+          and window.start <= instant < window.end {
+        is_measured(readings, window, instant)
+      }
+    }
+  } by {
+    run_has_no_hole(readings, window, window.end, total, instant)
   }
 }
 

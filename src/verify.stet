@@ -1,4 +1,6 @@
 // Pairs each forecast with what its station's gauge saw, and scores the pairs by lead time.
+part proofs/verify
+
 import ./archive { Archive }
 import ./gauge { Amount, Exclusion, Gauge, Outcome }
 import ./scores { Pair, Probability, Row, Scores }
@@ -226,15 +228,38 @@ fn score_leads(cases: [Case]) -> List<LeadResult> {
   results
 }
 
+// How many forecasts have this lead time and probability, and a window that their station measured
+// from start to end.
+pub spec fn count_measured(archive: Archive, lead: Duration, stated: Probability) -> Int {
+  archive.forecasts.entry_list().count(
+    forecast => forecast.key.lead == lead
+      and forecast.value == stated
+      and gauge.is_fully_measured(archive.readings_at(forecast.key.station), forecast.key.window)
+  )
+}
+
+// Says that a missing observation never passes for dry weather, or for wet. This doesn't rest on
+// `gauge.outcome_of`, so that a mistake in that rule can't hide here.
+pub spec fn scores_only_measured(results: [LeadResult], archive: Archive) -> Bool {
+  every each in results {
+    every row in each.rows {
+      row.forecasts <= count_measured(archive, each.lead, row.probability)
+    }
+  }
+}
+
 pub fn by_lead(archive: Archive, threshold: Amount) -> List<LeadResult> {
   claim are_results_of(result, cases_of(archive, threshold))
+  claim scores_only_measured(result, archive)
   claim every target, _ in archive.forecasts { result.any(each => each.lead == target.lead) }
   claim every each in result {
     each.rows.sum(row => row.forecasts) + each.exclusions.size
       == archive.forecasts.keys().count(target => target.lead == each.lead)
   }
 
-  score_leads(judge(archive, threshold))
+  results = score_leads(judge(archive, threshold))
+  proof results_were_measured(results, archive, threshold)
+  results
 }
 
 // Lists the stations that have forecasts but no readings at all, which is often a misspelling.
