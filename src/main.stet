@@ -40,7 +40,38 @@ fn stop(exit_code: u8, message: Str) -> u8 {
   io.report(exit_code, "brier: {system.unquoted_line(message)}")
 }
 
+fn print_report(archive: Archive, threshold: Amount) {
+  claim before report.text(results, shown_threshold, stations) {
+    verify.are_results_of(results, verify.cases_of(archive, threshold))
+      and verify.scores_only_measured(results, archive)
+      and verify.are_without_gauge(stations, archive)
+      and shown_threshold == threshold
+  }
+
+  claim if succeeds {
+    any report.text returned text { io.printed() == text.bytes }
+  }
+
+  results = verify.by_lead(archive, threshold)
+  text = report.text(results, threshold, verify.stations_without_gauge(archive))
+  io.with_stdout(add => add(text))
+}
+
 fn main() -> u8 {
+  // Apart from its help, it prints just one report, for the files and the threshold that were
+  // given.
+  claim never uses Stdout except [print_report, cli.read, cli.report]
+  claim print_report.calls.size <= 1
+  claim before print_report(archive, threshold) {
+    any cli.read<Options>(_, _, _, _, _) returned options {
+      threshold == options.threshold and any load(files) returned loaded {
+        identical(files, options.files) and identical(loaded, archive)
+      }
+    }
+  }
+
+  claim if result == 0 { print_report returned _ or cli.read<Options> failed _ }
+
   options = cli.read<Options>("brier") catch e { return cli.report(e) }
   archive = load(options.files) catch failure {
     return match failure {
@@ -49,9 +80,9 @@ fn main() -> u8 {
     }
   }
 
-  results = verify.by_lead(archive, options.threshold)
-  text = report.text(results, options.threshold, verify.stations_without_gauge(archive))
-  io.with_stdout(add => add(text)) catch e { return stop(3, "the report is incomplete: {e}") }
+  print_report(archive, options.threshold) catch e {
+    return stop(3, "the report is incomplete: {e}")
+  }
 
   0
 }

@@ -262,13 +262,17 @@ pub fn by_lead(archive: Archive, threshold: Amount) -> List<LeadResult> {
   results
 }
 
-// Lists the stations that have forecasts but no readings at all, which is often a misspelling.
-pub fn stations_without_gauge(archive: Archive) -> List<Text> {
-  claim every station: Text {
-    result.has(station)
+pub spec fn are_without_gauge(stations: [Text], archive: Archive) -> Bool {
+  every station: Text {
+    stations.has(station)
       == (archive.readings_at(station).is_empty()
         and any target, _ in archive.forecasts { target.station == station })
   }
+}
+
+// Lists the stations that have forecasts but no readings at all, which is often a misspelling.
+pub fn stations_without_gauge(archive: Archive) -> List<Text> {
+  claim are_without_gauge(result, archive)
 
   var stations = Set<Text>()
   for target, _ in archive.forecasts {
