@@ -39,12 +39,22 @@ pub fn window_length(cell: Str) -> Duration {
 
 type Number = Decimal(6)
 
+spec fn is_number(cell: Str) -> Bool {
+  Number.read(cell) is not none or cell.to_float() is not none
+}
+
 // Rounds to six places, so that a float that was exported as 0.7999999999999999 is 0.8 again.
 fn number(cell: Str) -> Number? {
   Number.read(cell) else Number.from_float(try cell.to_float(), :half_even)
 }
 
 pub fn probability(cell: Str) -> Probability {
+  claim if Number.read(cell) is some(exact) {
+    if 0 <= exact <= 1 { succeeds and result.units == exact.units } else { fails }
+  }
+
+  claim if not is_number(cell) { fails }
+
   value = number(cell) else fail Problem.probability
   if not 0 <= value <= 1 { fail Problem.probability }
   Probability.units(value.units)
@@ -56,6 +66,15 @@ fn is_marked_missing(cell: Str) -> Bool {
 
 // Returns none if the observation is missing.
 pub fn amount(cell: Str) -> Amount? {
+  claim (succeeds and result is none)
+    == ["", "na", "nan"].any(mark => cell.equals_no_case_ascii(mark))
+  claim if Number.read(cell) is some(exact) {
+    if exact >= 0 { succeeds and result?.units == exact.units } else { fails }
+  }
+
+  // Nothing but a number is ever taken for a measurement, and so for dry weather.
+  claim if succeeds and result is not none { is_number(cell) }
+
   if is_marked_missing(cell) { return none }
   value = number(cell) else fail Problem.amount
   if value < 0 { fail Problem.amount }
