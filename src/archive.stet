@@ -24,15 +24,34 @@ pub data BadInput { line: Int, message: Text }
 const forecast_columns: List<Text> = ["station", "issued", "lead", "window", "probability"]
 const reading_columns: List<Text> = ["station", "start", "end", "amount"]
 
+// How many forecasts and readings it holds.
+pub spec fn Archive.row_count(self) -> Int {
+  @forecasts.size + @readings.values().sum(readings => readings.size)
+}
+
+// How many rows a CSV file has after its header, apart from blank lines.
+pub spec fn rows_below_header(text: Str) -> Int {
+  max(csv.table_of(csv.without_bom(text, true), ',').size - 1, 0)
+}
+
 pub fn Archive.new() -> Archive { Archive {} }
 
 pub fn Archive.add_file(edit self, text: Str) {
+  // No row is skipped, and none replaces another.
+  claim if succeeds {
+    @row_count() == (old self).row_count() + rows_below_header(text)
+  }
+
   @add_rows(text) catch csv.ParseError(e) {
     fail BadInput { line: e.line, message: "{e.kind.message()}" }
   }
 }
 
 fn Archive.add_rows(edit self, text: Str) {
+  claim if succeeds {
+    @row_count() == (old self).row_count() + rows_below_header(text)
+  }
+
   var reader = csv.named_reader(text, ',')
   reader.rename_columns(name => name.trim().lower_ascii())
   has_forecasts = forecast_columns.all(name => reader.names.has(name))
@@ -44,11 +63,33 @@ fn Archive.add_rows(edit self, text: Str) {
   }
 
   while reader.next() {
+    invariant reader.separator_byte() == ',' and not reader.is_exact()
+    invariant @row_count() + csv.table_of(reader.remaining(), ',').size
+      == (old self).row_count() + rows_below_header(text)
+
     if has_forecasts { @add_forecast(reader) } else { @add_reading(reader) }
   }
 }
 
+spec fn cell_in(row: csv.Reader, column: Str) -> Str { (row.get(column) else "").trim() }
+
 fn Archive.add_forecast(edit self, row: csv.Reader) {
+  claim if succeeds { @row_count() == (old self).row_count() + 1 }
+  claim identical(@readings, old @readings)
+
+  // It adds just this row's forecast, whose window starts exactly its lead time after issue.
+  claim if succeeds {
+    @forecasts.entry_list().last() is some(added)
+      and @forecasts.entry_list() == (old @forecasts).entry_list() + [added]
+      and added.key.station == cell_in(row, "station")
+      and added.key.lead == cells.lead(cell_in(row, "lead"))
+      and added.key.window.start.micros()
+        == cells.moment(cell_in(row, "issued")).micros() + added.key.lead.micros()
+      and added.key.window.end.micros()
+        == added.key.window.start.micros() + cells.window_length(cell_in(row, "window")).micros()
+      and added.value == cells.probability(cell_in(row, "probability"))
+  }
+
   station = read_cell(row, "station", cells.station)
   issued = read_cell(row, "issued", cells.moment)
   lead = read_cell(row, "lead", cells.lead)
@@ -67,6 +108,23 @@ fn Archive.add_forecast(edit self, row: csv.Reader) {
 }
 
 fn Archive.add_reading(edit self, row: csv.Reader) {
+  claim if succeeds { @row_count() == (old self).row_count() + 1 }
+  claim identical(@forecasts, old @forecasts)
+
+  // It adds just this row's reading, to its own station. If its amount is missing, it stays so.
+  spec named = cell_in(row, "station")
+  claim every other: Text {
+    other == named or @readings_at(other) == (old self).readings_at(other)
+  }
+
+  claim if succeeds {
+    @readings_at(named).last() is some(added)
+      and @readings_at(named) == (old self).readings_at(named) + [added]
+      and added.period.start == cells.moment(cell_in(row, "start"))
+      and added.period.end == cells.moment(cell_in(row, "end"))
+      and added.amount == cells.amount(cell_in(row, "amount"))
+  }
+
   station = read_cell(row, "station", cells.station)
   start = read_cell(row, "start", cells.moment)
   end = read_cell(row, "end", cells.moment)
