@@ -2,7 +2,7 @@
 import cli
 import io
 import system
-import ./archive { Archive, BadInput }
+import ./archive { Archive, BadInput, rows_below_header }
 import ./gauge { Amount }
 import ./report
 import ./verify
@@ -23,9 +23,30 @@ type Threshold = Amount where it >= 0.000001  // At 0, every window would be wet
 
 type Failure = bad_input(Text) | unreadable(Text)
 
+// How many rows there are in all the files that have been read.
+spec fn rows_read() -> Int {
+  io.read_text.calls.sum(call => rows_below_header(call.result else ""))
+}
+
 fn load(files: [cli.File]) -> Archive {
+  // Each file is read in turn, and one that can't be read or understood stops the run.
+  claim before io.read_text(path, _) {
+    files.get(io.read_text.calls.size) is some(file) and path == file.path()
+  }
+
+  claim before Archive.add_file(_, text) {
+    last io.read_text returned contents and contents == text
+  }
+
+  claim if succeeds { io.read_text never failed and Archive.add_file never failed }
+  claim if succeeds {
+    io.read_text.calls.size == files.size and result.row_count() == rows_read()
+  }
+
   var archive = Archive()
-  for file in files {
+  for at, file in files {
+    invariant io.read_text.calls.size == at and archive.row_count() == rows_read()
+
     text = io.read_text(file.path()) catch e { fail Failure.unreadable("{e.unquoted()}") }
     archive.add_file(text) catch BadInput { line, message } {
       fail Failure.bad_input("{file.text()}:{line}: {message}")
