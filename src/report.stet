@@ -13,6 +13,11 @@ const legend = """
 
 // Each section ends with a newline, and a blank line goes between them.
 pub fn text(results: [LeadResult], threshold: Amount, stations_without_gauge: [Text]) -> Text {
+  // No lead time and no station is left out.
+  claim result.contains(summary(results))
+  claim every each in results { result.contains(lead_section(each)) }
+  claim every name in stations_without_gauge { result.contains(station_line(name)) }
+
   rain = threshold.text().without_trailing_zeros()
   var sections: List<Text> = [
     "Rain is a total of {rain} or more in a forecast's window.\n",
@@ -21,12 +26,14 @@ pub fn text(results: [LeadResult], threshold: Amount, stations_without_gauge: [T
   ]
   sections += results.map(lead_section)
   if not stations_without_gauge.is_empty() {
-    names = stations_without_gauge.map(name => "  {printf.replace_control_chars(name)}\n")
+    names = stations_without_gauge.map(station_line)
     sections.push("Stations with forecasts but no readings:\n" + names.join(""))
   }
 
   sections.join("\n")
 }
+
+fn station_line(name: Str) -> Text { "  {printf.replace_control_chars(name)}\n" }
 
 fn summary(results: [LeadResult]) -> Text {
   aligned(
@@ -63,6 +70,13 @@ fn lead_section(result: LeadResult) -> Text {
 
 type Frequency = Decimal(4)
 
+// How often it rained, rounded to four places, and a half upward.
+fn frequency(row: Row) -> Frequency {
+  claim -row.forecasts < 2 * (result.units * row.forecasts - 10_000 * row.wet) <= row.forecasts
+
+  Frequency.from_ratio(row.wet, row.forecasts, :half_up) else panic("a frequency is from 0 to 1")
+}
+
 fn reliability(rows: [Row]) -> Text {
   // Every probability gets the same number of places, and enough that none is rounded.
   var width = "0.00".size
@@ -70,11 +84,12 @@ fn reliability(rows: [Row]) -> Text {
     width = max(width, row.probability.text().without_trailing_zeros().size)
   }
 
-  aligned(["Probability", "Scored", "Rained", "Frequency"], rows.map(row => {
-    frequency = Frequency.from_ratio(row.wet, row.forecasts, :half_up)
-      else panic("a frequency is from 0 to 1")
-    [row.probability.text().first_bytes(width), "{row.forecasts}", "{row.wet}", "{frequency}"]
-  }))
+  aligned(["Probability", "Scored", "Rained", "Frequency"], rows.map(row => [
+    row.probability.text().first_bytes(width),
+    "{row.forecasts}",
+    "{row.wet}",
+    "{frequency(row)}",
+  ]))
 }
 
 fn aligned(take headings: List<Text>, take rows: List<List<Text>>) -> Text {
