@@ -33,6 +33,8 @@ None.
 - A window that measured readings fit is scored, or excluded as a conflict, whatever is marked as
   missing.
 - The reliability table has a row for each distinct probability, with no wider bins.
+- Scores and frequencies are rounded to four places, and a half upward. The three parts are worked
+  out to a trillionth first, so one that's exactly halfway, or that close to it, may go either way.
 - A lead time with nothing to score shows `-` for its scores, and the run still succeeds.
 - The threshold has to be above 0, with at most six decimal places.
 - A day in `lead` or `window` is always 24 hours, even across a clock change.

@@ -222,3 +222,194 @@ test "stations with no readings are named once each, in order, and are gaps" wit
     """
   expect_report(forecasts, readings, summary, sections)
 }
+
+// A small world, in which forecasts and readings often meet. Each type has few values.
+type Station = ayr | kew
+type Hour = Int where 0 <= it <= 2
+type Length = Int where 1 <= it <= 2
+type Rain = Int where 0 <= it <= 2
+type Quarters = Int where 1 <= it <= 3
+data Forecast { station: Station, start: Hour, lead: Length, length: Length, quarters: Quarters }
+data Observation { station: Station, start: Hour, length: Length, rain: Rain? }
+type Forecasts = List<Forecast> where 1 <= it.size <= 12
+type Observations = List<Observation> where it.size <= 12
+
+fn timestamp(hour: Int) -> Text { "2026-03-01T{12 + hour}:00Z" }
+
+fn forecast_file(forecasts: [Forecast]) -> Text {
+  "station,issued,lead,window,probability\n"
+    + forecasts
+      .map(each => {
+        issued = timestamp(each.start - each.lead)
+        "{each.station.name},{issued},{each.lead},{each.length},0.{25 * each.quarters}\n"
+      })
+      .join("")
+}
+
+fn reading_file(readings: [Observation]) -> Text {
+  "station,start,end,amount\n"
+    + readings
+      .map(each => {
+        amount = if each.rain is some(rain) { "{rain}" } else { "NA" }
+        "{each.station.name},{timestamp(each.start)},{timestamp(each.start + each.length)},{amount}\n"
+      })
+      .join("")
+}
+
+// Lists the total of every way to fill the hours with measured readings, end to end.
+fn model_totals(readings: [Observation], start: Int, end: Int) -> List<Int> {
+  if start >= end {
+    return if start == end { [0] } else { [] }
+  }
+
+  var totals = List<Int>()
+  for each in readings {
+    if each.start == start and each.rain is some(rain) {
+      for rest in model_totals(readings, start + each.length, end) { totals.push(rain + rest) }
+    }
+  }
+
+  totals
+}
+
+type Verdict = wet | dry | gap | missing | overhang | conflict
+
+// A total of 2 is rain.
+fn model_verdict(forecast: Forecast, all_readings: [Observation]) -> Verdict {
+  readings = all_readings.filter(each => each.station == forecast.station)
+  end = forecast.start + forecast.length
+  totals = model_totals(readings, forecast.start, end)
+  if totals.any(total => total >= 2) {
+    return if totals.any(total => total < 2) { :conflict } else { :wet }
+  }
+
+  if not totals.is_empty() { return :dry }
+  var verdict = Verdict.overhang
+  for hour in forecast.start..end {
+    during = readings.filter(each => each.start <= hour < each.start + each.length)
+    if during.is_empty() { return :gap }
+    if during.any(each => each.rain is none) { verdict = :missing }
+  }
+
+  verdict
+}
+
+// Rounds a fraction to four places, and a half upward.
+fn four_places(top: Int, bottom: Int) -> Text {
+  units = (20_000 * top + bottom) / (2 * bottom)
+  "{units / 10_000}.{(units % 10_000).zero_pad(4)}"
+}
+
+// Likewise, but either neighbor will do for an exact half, as in "0.2187|0.2188".
+fn nearest_four_places(top: Int, bottom: Int) -> Text {
+  if (20_000 * top) % (2 * bottom) != bottom { return four_places(top, bottom) }
+  "{four_places(10_000 * top / bottom, 10_000)}|{four_places(top, bottom)}"
+}
+
+data Judged { quarters: Int, verdict: Verdict }
+
+// The Brier score and its parts, each as the textbook's mean over the scored forecasts.
+fn model_scores(scored: [Judged]) -> Text {
+  if scored.is_empty() { return "- - - -" }
+
+  // This stands for 1. Any count up to 12 divides it, so every frequency is a whole number.
+  one = 27_720
+  wet = scored.count(each => each.verdict is :wet)
+  base_rate = one * wet / scored.size
+  var brier = 0, reliability = 0, resolution = 0, uncertainty = 0
+  for each in scored {
+    alike = scored.filter(other => other.quarters == each.quarters)
+    frequency = one * alike.count(other => other.verdict is :wet) / alike.size
+    stated = one * each.quarters / 4
+    observed = if each.verdict is :wet { one } else { 0 }
+    brier += (stated - observed).pow(2)
+    reliability += (stated - frequency).pow(2)
+    resolution += (frequency - base_rate).pow(2)
+    uncertainty += (observed - base_rate).pow(2)
+  }
+
+  whole = scored.size * one * one
+  "{four_places(brier, whole)} {nearest_four_places(reliability, whole)} "
+    + "{nearest_four_places(resolution, whole)} {four_places(uncertainty, whole)}"
+}
+
+fn model_section(judged: [Judged]) -> List<Text> {
+  var lines = List<Text>()
+  for quarters in 1..=3 {
+    wet = judged.count(each => each == Judged { quarters, verdict: :wet })
+    scored = wet + judged.count(each => each == Judged { quarters, verdict: :dry })
+    if scored > 0 {
+      lines.push("0.{25 * quarters} {scored} {wet} {four_places(wet, scored)}")
+    }
+  }
+
+  for reason in [Verdict.gap, :missing, :overhang, :conflict] {
+    count = judged.count(each => each.verdict == reason)
+    if count > 0 { lines.push("Excluded {count} ({reason.name})") }
+  }
+
+  lines
+}
+
+// The lines of the report that depend on the data, as `findings` gives them.
+fn model_findings(forecasts: [Forecast], readings: [Observation]) -> List<Text> {
+  var summary = List<Text>(), sections = List<Text>()
+  for lead in 1..=2 {
+    ahead = forecasts.filter(each => each.lead == lead)
+    if ahead.is_empty() { continue }
+    judged =
+      ahead.map(each => Judged { quarters: each.quarters, verdict: model_verdict(each, readings) })
+    scored = judged.filter(each => each.verdict is :wet | :dry)
+    summary.push("{lead}h {scored.size} {judged.size - scored.size} {model_scores(scored)}")
+    lengths = [1, 2].filter(length => ahead.any(each => each.length == length))
+    sections.push("Lead {lead}h (windows of {lengths.map(length => "{length}h").join(", ")})")
+    sections += model_section(judged)
+  }
+
+  for station in Station.all {
+    has_forecasts = forecasts.any(each => each.station == station)
+    if has_forecasts and not readings.any(each => each.station == station) {
+      sections.push(station.name)
+    }
+  }
+
+  summary + sections
+}
+
+// Leaves out a report's padding and fixed wording, which have tests of their own.
+fn findings(printed: Str) -> List<Text> {
+  fixed = ["Rain is", "Lead Scored", "Brier =", "Lower is", "Probability", "Nothing", "Stations"]
+  printed.lines()
+    .map(line => line.cut(':').0.words().list().join(" "))
+    .filter(line => not line.is_empty() and not fixed.any(start => line.starts_with(start)))
+}
+
+fn fits(line: Str, model: Str) -> Bool {
+  words = line.words().list()
+  choices = model.words().list()
+  words.size == choices.size and every at in 0..words.size { choices[at].split('|').has(words[at]) }
+}
+
+test "what main prints matches a plain model" (drawn: Forecasts, readings: Observations)
+    with scenarios {
+  // A repeated forecast stops the run, so keep only the first.
+  var forecasts = List<Forecast>()
+  for each in drawn {
+    if not forecasts.any(kept => Forecast { ..kept, quarters: each.quarters } == each) {
+      forecasts.push(each)
+    }
+  }
+
+  half = readings.size / 2
+  scenarios.run(main, autostart: false, () => {
+    write_file("early.csv", reading_file(readings[..half]))
+    write_file("forecasts.csv", forecast_file(forecasts))
+    write_file("late.csv", reading_file(readings[half..]))
+    ran = run_command("-t 2 early.csv forecasts.csv late.csv")
+    expect (ran.exit_code, ran.stderr) == (0, "")
+    found = findings(ran.stdout)
+    expected = model_findings(forecasts, readings)
+    expect found.size == expected.size
+    for at, line in found { expect fits(line, expected[at]) }
+  })
+}

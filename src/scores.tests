@@ -32,6 +32,12 @@ test "a half rounds upward" {
   expect decompose([row(0, 1, 0), row(0.01, 1, 0)]) == scores(0.0001, 0.0001, 0, 0)
 }
 
+// The reliability is exactly 0.21875, but two of its terms are thirds, which are rounded down.
+test "a part that's exactly halfway may round downward" {
+  expect decompose([row(0.25, 1, 0), row(0.5, 3, 1), row(0.75, 6, 1)])
+    == scores(0.3688, 0.2187, 0.01, 0.16)
+}
+
 test "a trillion forecasts don't overflow" {
   half = 500_000_000_000
   expect decompose([row(0, half, half), row(1, half, 0)]) == scores(1, 1, 0.25, 0.25)
