@@ -38,6 +38,44 @@ test "bad input prints no scores, and exits with 1" with scenarios {
   })
 }
 
+test "any cell that can't be read stops the run, though good rows follow it" with scenarios {
+  good = each(example_forecasts, example_readings).lines()
+  columns = good[0].split(',').list()
+  at = each(0..5)
+  if at >= columns.size { return }
+
+  // Any text is a station's name, so there the bad cell is an empty one.
+  bad = if columns[at] == "station" { "" } else { "-1" }
+  var cells = good[2].split(',').list()
+  cells[at] = bad
+  with_example(() => {
+    write_file("bad.csv", "{good[0]}\n{good[1]}\n{cells.join(",")}\n{good[3]}\n")
+    ran = run_command("-t 1 bad.csv forecasts.csv readings.csv")
+    expect (ran.exit_code, ran.stdout) == (1, "")
+    expect ran.stderr.starts_with("brier: bad.csv:3: {columns[at]} is \"{bad}\": expected ")
+  })
+}
+
+test "a file that isn't sound CSV, or isn't UTF-8, stops the run" with scenarios {
+  header = "station,start,end,amount"
+  row = "Kew,2026-03-02T06:00Z,2026-03-02T12:00Z"
+  (contents, line) = each(
+    ("{header},Amount\n{row},NA,0\n", 1),   // two columns for the amount
+    ("{header}\n{row},0,5\n", 2),           // a decimal comma, which mustn't be read as 0
+    ("{header}\n\"{row},0\n{row},0\n", 2),  // a quote that's never closed
+  )
+  with_example(() => {
+    write_file("bad.csv", contents)
+    ran = run_command("-t 1 bad.csv forecasts.csv readings.csv")
+    expect (ran.exit_code, ran.stdout) == (1, "")
+    expect ran.stderr.starts_with("brier: bad.csv:{line}: ")
+
+    write_file("bad.csv", concat(["{header}\n", [0xc5], "{row},0\n"]))
+    expect run_command("-t 1 bad.csv forecasts.csv readings.csv")
+      == stopped(2, "bad.csv: it isn't UTF-8 text")
+  })
+}
+
 test "a wrong command line or an unreadable file exits with 2" with scenarios {
   with_example(() => {
     expect run_command("forecasts.csv") == stopped(2, "--threshold is needed (see --help)")
