@@ -63,7 +63,6 @@ fn Archive.add_rows(edit self, text: Str) {
   }
 
   while reader.next() {
-    invariant reader.separator_byte() == ',' and not reader.is_exact()
     invariant @row_count() + csv.table_of(reader.remaining(), ',').size
       == (old self).row_count() + rows_below_header(text)
 

@@ -211,6 +211,8 @@ pub proof fn order_is_ignored(a: [Reading], b: [Reading], window: Period, thresh
     has_run(a, window.start, window.end, total) == has_run(b, window.start, window.end, total)
   } by {
     run_carries_over(a, b, window.start, window.end, total)
+
+    // And back again.
     run_carries_over(b, a, window.start, window.end, total)
   }
 }

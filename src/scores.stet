@@ -167,6 +167,8 @@ pub fn decompose(rows: [Row]) -> Scores? {
     invariant forecasts == rows[..at].sum(done => done.forecasts) and forecasts >= at
     invariant wet == rows[..at].sum(done => done.wet) and 0 <= wet <= forecasts
     invariant miscalibration == rows[..at].sum(reliability_term)
+
+    // Resolution's lemma starts from this sum.
     invariant squared_frequency == rows[..at].sum(frequency_term)
 
     // This holds exactly, since a row's miscalibration and squared frequency lose the same

@@ -48,7 +48,6 @@ fn judge(archive: Archive, threshold: Amount) -> List<Case> {
         none => :excluded(:gap)
       }
   } by {
-    gauge.no_readings_is_a_gap(target.window, threshold)
     if gauges.get(target.station) is some(built) {
       gauge.order_is_ignored(
         built.readings,
@@ -108,9 +107,7 @@ fn exclusions(cases: [Case]) -> List<Exclusion> {
   claim result.size == cases.count(case => case.outcome is :excluded(_))
 
   var reasons = List<Exclusion>()
-  for at, case in cases {
-    invariant is_tally_of(reasons, cases[..at])
-
+  for case in cases {
     if case.outcome is :excluded(reason) { reasons.push(reason) }
   }
 
@@ -120,9 +117,7 @@ fn exclusions(cases: [Case]) -> List<Exclusion> {
 fn window_lengths(cases: [Case]) -> List<Duration> {
   claim are_lengths_of(result, cases)
 
-  lengths = cases.map(case => case.window_length)
-  prove are_lengths_of(lengths, cases)
-  Set.of(lengths).keys().sorted()
+  Set.of(cases.map(case => case.window_length)).keys().sorted()
 }
 
 pub data LeadResult {

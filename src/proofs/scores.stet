@@ -24,11 +24,11 @@ proof fn row_expands(row: Row, forecasts: Int, wet: Int) {
   term = resolution_term(row, forecasts, wet)
   gap = (row.wet * forecasts - wet * n) * 1_000_000
   rain = (row.wet * 1_000_000) * (row.wet * 1_000_000)
+
+  // Expands (f - b)². The rest bounds what the two divisions drop.
   prove gap * gap == square * rain + n * cross_terms(n, row.wet, forecasts, wet)
   prove n * square * term <= gap * gap < n * square * (term + 1)
   prove n * frequency_term(row) <= rain < n * (frequency_term(row) + 1)
-  prove square * n * frequency_term(row) <= square * rain <= square * n * (frequency_term(row) + 1)
-  prove n * -square <= n * lost <= n * square
 }
 
 proof fn rows_expand(rows: [Row], forecasts: Int, wet: Int) {
@@ -64,7 +64,6 @@ proof fn resolution_is_a_variance(rows: [Row], forecasts: Int, wet: Int, squared
   prove -forecasts * forecasts * rows.size
     <= forecasts * scaled
     <= forecasts * forecasts * rows.size
-  prove -forecasts * rows.size <= scaled <= forecasts * rows.size
 }
 
 proof fn uncertainty_is_a_variance(forecasts: Int, wet: Int, squared_base_rate: Int) {
