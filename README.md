@@ -62,27 +62,61 @@ and 1.4 GB.
 
 ## What's proved
 
-- A window is wet or dry exactly when measured readings fit it end to end, with no gap or overhang,
-  and every such run of readings falls on that side of the threshold. So every instant of a scored
-  window was measured, and no rain is counted twice.
-- A window that no run of measured readings fits is a gap if some of it has no reading listed.
-  Otherwise it's missing if a reading that's marked as missing shares some time with it, and an
-  overhang if none does.
-- Adding readings to a gauge never turns a missing window into an overhang or a gap.
-- Under each lead time, the scored and the excluded add up to the forecasts that have that lead time.
-- A lead time's reliability table counts just its wet and dry outcomes, by stated probability.
-  Excluded forecasts never reach the table or the Brier score.
+These hold for every run that finishes.
+
+**Reading the files**
+
+- Every file on the command line is read. If one can't be read, or a row is refused, no report is
+  printed. Otherwise there are just as many forecasts and readings as the files have rows.
+- Adding a row stores the values that its cells were read as, under its own station, and changes
+  nothing else. A forecast's window starts exactly its lead time after issue.
+- An amount is missing exactly when its cell is empty, `NA` or `NaN`, in any case. Any other amount,
+  and every probability, has to be a number. A decimal of up to six places is read exactly, or refused
+  if it's out of range.
+
+**The results that the report is made from,** for the forecasts and readings that were read, and the
+threshold that was given
+
+- A missing observation never passes for dry weather. No row of a reliability table counts more
+  forecasts than had every instant of their window measured at their own station.
+- A forecast is wet or dry exactly when measured readings from its own station fit its window end to
+  end, with no gap or overhang, and every such run of readings falls on that side of the threshold. So
+  no rain is counted twice. If runs fall on both sides, it's a conflict.
+- A window that no run of measured readings fits is a gap if some of it has no reading listed, as at a
+  station with no readings. Otherwise it's missing if a reading that's marked as missing shares some
+  time with it, and an overhang if none does.
+- The order of the readings makes no difference, and nor does repeating one. Adding readings to a
+  gauge never turns a missing window into an overhang or a gap.
+- Each lead time has one result, shortest first. Its scored and excluded forecasts add up to those
+  that have that lead time, and each excluded one is kept with its own reason.
+- A lead time's reliability table counts just its wet and dry outcomes, with one row for each stated
+  probability. Excluded forecasts never reach the table or the scores.
 - The Brier score is the mean squared gap between probability and outcome, rounded to four places.
+- Reliability, resolution and uncertainty each follow their own textbook formula, to the nearest
+  fourth place, give or take two trillionths before rounding.
 - After rounding, reliability minus resolution plus uncertainty is within 0.0001 of the Brier score.
 
-These hold for every run that finishes.
+**The report**
+
+- Apart from its help, the command prints just one report, which is made from those results.
+- The report has the summary and a section for every lead time, and names every station that has
+  forecasts but no readings.
+- A row's frequency is worked out as its wet share, rounded to four places.
 
 ## What's only tested
 
-- Reading the files, handing each forecast's window and probability to its own station's gauge, and
-  printing the report, including its frequencies.
-- Calling a forecast a gap when its station has no readings at all, and tallying the excluded
-  forecasts by reason.
-- That each of the three parts follows its own textbook formula.
+The proofs start at the values that cells are read as, and stop at the parts of the report.
 
-test/season.py checks all the numbers in a season's report against exact fractions, and needs Python 3.
+- That good files are accepted, which kind a header makes a file, and that a refusal points to the
+  right line and has the right exit code.
+- Reading times and lengths of time, and rounding a number that has more than six places.
+- That nothing changes a forecast or a reading between its row and the end of loading. Only their
+  number is proved over that stretch.
+- What the summary and the sections say: which number goes in which column, the count that's printed
+  for each reason, and the wording.
+
+A test in src/main.tests runs the command on generated files, and compares its report with a plain
+model's. test/season.py checks all the numbers in a season's report against exact fractions, and needs
+Python 3.
+
+Overflow isn't ruled out by proof. It's checked at run time, and would stop the run.
