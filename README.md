@@ -70,9 +70,9 @@ These hold for every run that finishes.
   printed. Otherwise there are just as many forecasts and readings as the files have rows.
 - Adding a row stores the values that its cells were read as, under its own station, and changes
   nothing else. A forecast's window starts exactly its lead time after issue.
-- An amount is missing exactly when its cell is empty, `NA` or `NaN`, in any case. Any other amount,
-  and every probability, has to be a number. A decimal of up to six places is read exactly, or refused
-  if it's out of range.
+- An amount is missing exactly when its cell is empty, `NA` or `NaN`, in upper or lower case. Any other
+  amount, and every probability, has to be a number. A decimal below a trillion with up to six places
+  is read exactly, or refused if it's out of range.
 
 **The results that the report is made from,** for the forecasts and readings that were read, and the
 threshold that was given
@@ -109,7 +109,7 @@ The proofs start at the values that cells are read as, and stop at the parts of 
 
 - That good files are accepted, which kind a header makes a file, and that a refusal points to the
   right line and has the right exit code.
-- Reading times and lengths of time, and rounding a number that has more than six places.
+- Reading times and lengths of time, and reading a number that's larger or has more places.
 - That nothing changes a forecast or a reading between its row and the end of loading. Only their
   number is proved over that stretch.
 - What the summary and the sections say: which number goes in which column, the count that's printed
