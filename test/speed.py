@@ -4,6 +4,7 @@
 It compares CPU time per row with that of an easy season, so the machine's speed doesn't matter.
 """
 import os
+import random
 import resource
 import subprocess
 import sys
@@ -23,6 +24,25 @@ class Season:
     issued_every: int = HOUR
     leads: int = 1  # They're as far apart as the times of issue, so they share windows.
     window: int = HOUR
+    probabilities: int = 10
+    copies: int = 1  # of each reading
+    has_totals: bool = False  # for each window, beside the readings
+    is_shuffled: bool = False
+
+
+# Each has far more of something than the easy one does.
+EASY = Season(stations=100)
+HARD = [
+    Season(reading=1, leads=241, window=DAY),
+    Season(reading=1, leads=60, window=DAY, has_totals=True),
+    Season(reading=5, stations=3, leads=48, window=DAY, is_shuffled=True),
+    Season(days=365, issued_every=DAY, leads=365, window=90 * DAY),
+    Season(copies=50, leads=100, window=DAY),
+    Season(days=3650),
+    Season(days=1, stations=30_000, reading=DAY, window=DAY),
+    Season(days=1, leads=5000),
+    Season(stations=100, probabilities=1_000_000),
+]
 
 
 @cache
@@ -30,26 +50,34 @@ def timestamp(minute):
     return (datetime(2026, 3, 1) + timedelta(minutes=minute)).strftime("%Y-%m-%dT%H:%MZ")
 
 
+def window_starts(season):
+    return range(0, season.days * DAY - season.window + 1, season.issued_every)
+
+
 def reading_rows(season):
+    periods = [(start, season.reading) for start in range(0, season.days * DAY, season.reading)]
+    if season.has_totals:
+        periods += [(start, season.window) for start in window_starts(season)]
     for station in range(season.stations):
-        for start in range(0, season.days * DAY, season.reading):
-            yield f"{station},{timestamp(start)},{timestamp(start + season.reading)},0.1\n"
+        for start, length in periods * season.copies:
+            yield f"{station},{timestamp(start)},{timestamp(start + length)},{length / 10}\n"
 
 
 def forecast_rows(season):
     """Yields forecasts that can all be scored."""
     for station in range(season.stations):
-        for start in range(0, season.days * DAY - season.window + 1, season.issued_every):
+        for start in window_starts(season):
             for lead in range(0, season.leads * season.issued_every, season.issued_every):
-                yield f"{station},{timestamp(start - lead)},{lead}m,{season.window}m,0.3\n"
+                chance = random.randrange(season.probabilities) / season.probabilities
+                yield f"{station},{timestamp(start - lead)},{lead}m,{season.window}m,{chance}\n"
 
 
-def write(name, header, rows):
-    rows = list(rows)
+def write(name, header, rows, is_shuffled):
+    if is_shuffled:
+        random.shuffle(rows)
     with open(name, "w") as file:
         file.write(header + "\n")
         file.writelines(rows)
-    return len(rows)
 
 
 def cpu_seconds():
@@ -62,13 +90,15 @@ def cpu_seconds():
 
 
 def seconds_per_row(season):
-    rows = write("readings.csv", "station,start,end,amount", reading_rows(season))
-    rows += write("forecasts.csv", "station,issued,lead,window,probability", forecast_rows(season))
-    return min(cpu_seconds() for _ in range(2)) / rows
+    readings, forecasts = list(reading_rows(season)), list(forecast_rows(season))
+    write("readings.csv", "station,start,end,amount", readings, season.is_shuffled)
+    write("forecasts.csv", "station,issued,lead,window,probability", forecasts, season.is_shuffled)
+    return min(cpu_seconds() for _ in range(2)) / (len(readings) + len(forecasts))
 
 
-easy = seconds_per_row(Season(stations=100))
-season = Season(reading=1, leads=241, window=DAY)
-times = seconds_per_row(season) / easy
-if times > MOST_TIMES_SLOWER:
-    sys.exit(f"{season} took {times:.0f} times as long for each row")
+random.seed(1)
+easy = seconds_per_row(EASY)
+slowdowns = [seconds_per_row(season) / easy for season in HARD]
+for season, times in zip(HARD, slowdowns):
+    print(f"{times:.1f} times as long for each row: {season}")
+sys.exit(max(slowdowns) > MOST_TIMES_SLOWER)
