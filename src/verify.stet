@@ -3,6 +3,7 @@ part proofs/verify
 
 import ./archive { Archive }
 import ./gauge { Amount, Exclusion, Gauge, Outcome }
+import ./periods { Period }
 import ./scores { Pair, Probability, Row, Scores }
 
 // A forecast, and what the gauge says of its window.
@@ -36,36 +37,50 @@ fn gauges_by_station(archive: Archive) -> Map<Text, Gauge> {
   Map.of_pairs(archive.readings.map((station, readings) => (station, Gauge(readings))))
 }
 
+// What each station's gauge says of each window that was forecast there. Many lead times share a
+// window, which may hold thousands of readings, so each is added up just once.
+fn outcomes_by_window(archive: Archive, threshold: Amount) -> Map<(Str, Period), Outcome> {
+  claim every target, _ in archive.forecasts { result.has((target.station[..], target.window)) }
+  claim every key, outcome in result {
+    outcome == gauge.outcome_of(archive.readings_at(key.0), key.1, threshold)
+  }
+
+  gauges = gauges_by_station(archive)
+  var outcomes = Map<(Str, Period), Outcome>()
+  for target, _ in archive.forecasts {
+    invariant every done, outcome in outcomes {
+      outcome == gauge.outcome_of(archive.readings_at(done.0), done.1, threshold)
+    }
+
+    key = (target.station[..], target.window)
+    if outcomes.has(key) { continue }
+    outcomes[key] = match gauges.get(target.station) {
+      some(built) => {
+        proof gauge.order_is_ignored(
+          built.readings,
+          archive.readings_at(target.station),
+          target.window,
+          threshold,
+        )
+        built.outcome(target.window, threshold)
+      }
+      none => :excluded(:gap)
+    }
+  }
+
+  outcomes
+}
+
 fn judge(archive: Archive, threshold: Amount) -> List<Case> {
   claim result.map(case => case.lead) == archive.forecasts.keys().map(target => target.lead)
   claim result == cases_of(archive, threshold)
 
-  gauges = gauges_by_station(archive)
-  prove every target, _ in archive.forecasts {
-    gauge.outcome_of(archive.readings_at(target.station), target.window, threshold)
-      == match gauges.get(target.station) {
-        some(built) => gauge.outcome_of(built.readings, target.window, threshold)
-        none => :excluded(:gap)
-      }
-  } by {
-    if gauges.get(target.station) is some(built) {
-      gauge.order_is_ignored(
-        built.readings,
-        archive.readings_at(target.station),
-        target.window,
-        threshold,
-      )
-    }
-  }
-
+  outcomes = outcomes_by_window(archive, threshold)
   archive.forecasts.map((target, probability) => Case {
     lead: target.lead,
     window_length: target.window.end - target.window.start,
     probability,
-    outcome: match gauges.get(target.station) {
-      some(built) => built.outcome(target.window, threshold)
-      none => :excluded(:gap)
-    },
+    outcome: outcomes[(target.station[..], target.window)],
   })
 }
 
