@@ -43,6 +43,13 @@ test "a spreadsheet's export is read, with its columns in any order" {
   expect archive.readings["Kew, London"] == [Reading { period: hours(0, 6), amount: 2 }]
 }
 
+test "columns that aren't read may share a name" {
+  archive = load([
+    "station,start,end,amount,flag,temp,flag\nKew,1970-01-01T00:00Z,1970-01-01T06:00Z,2,A,7,B\n",
+  ])
+  expect archive.readings["Kew"] == [Reading { period: hours(0, 6), amount: 2 }]
+}
+
 test "a header has to be of one kind" {
   file =
     each("", "station,start,end\n", "station,issued,lead,window,probability,start,end,amount\n")
