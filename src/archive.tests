@@ -50,6 +50,44 @@ test "columns that aren't read may share a name" {
   expect archive.readings["Kew"] == [Reading { period: hours(0, 6), amount: 2 }]
 }
 
+// A column to add to a file. Its name is one of a few, so that names often repeat.
+data Column { position: u8, name: u8, cell: Text }
+
+fn csv_text(rows: [List<Text>]) -> Text {
+  var writer = csv.Writer.for_programs(',')
+  for row in rows { writer.write_row(row) }
+  writer.take_text()
+}
+
+test "other columns make no difference, whatever and wherever they are" (others: List<Column>) {
+  (file, name_from_other_kind) = each(
+    ("{forecast_header}Kew,2026-03-01T00:00Z,24,6,0.3\n", "amount"),
+    ("{reading_header}Kew,2026-03-01T00:00Z,2026-03-01T06:00Z,1.5\n", "window"),
+  )
+  names = ["", " ", "flag", "Flag", " flag", "station id", name_from_other_kind]
+  var rows = csv.rows(file, ',')
+  for other in others {
+    at = Int(other.position) % (rows[0].size + 1)
+    rows[0].insert(at, names[Int(other.name) % names.size])
+    rows[1].insert(at, other.cell)
+  }
+
+  expect load([csv_text(rows)]) == load([file])
+}
+
+test "a column that's read can't be there twice" {
+  file = each(
+    "{forecast_header}Kew,2026-03-01T00:00Z,24,6,0.3\n",
+    "{reading_header}Kew,2026-03-01T00:00Z,2026-03-01T06:00Z,1.5\n",
+  )
+  var rows = csv.rows(file, ',')
+  at = each(0..rows[0].size)
+  name = rows[0][at]
+  rows[0].push(each(name, " {name.upper_ascii()}"))
+  rows[1].push("0")
+  expect refusal([csv_text(rows)]).starts_with("1: two columns ")
+}
+
 test "a header has to be of one kind" {
   file =
     each("", "station,start,end\n", "station,issued,lead,window,probability,start,end,amount\n")
