@@ -23,6 +23,7 @@ None.
 - A forecast that repeats another's station, time of issue, lead and window stops the run, even with
   the same probability. Repeated readings are harmless.
 - Station names have to match exactly, apart from spaces around them. Column names ignore case.
+- A header that repeats a column that's read stops the run. Other columns may share a name.
 - A station with forecasts but no readings is named at the end of the report, and its forecasts are
   excluded as gaps. Files with no forecasts at all are an error.
 - When no run of measured readings fits a window, the reason is the first of these that applies:

@@ -52,27 +52,59 @@ fn Archive.add_rows(edit self, text: Str) {
     @row_count() == (old self).row_count() + rows_below_header(text)
   }
 
-  var reader = csv.named_reader(text, ',')
-  reader.rename_columns(name => name.trim().lower_ascii())
-  has_forecasts = forecast_columns.all(name => reader.names.has(name))
-  has_readings = reading_columns.all(name => reader.names.has(name))
-  if has_forecasts == has_readings {
-    forecasts = forecast_columns.join(",")
-    readings = reading_columns.join(",")
-    fail bad_row(reader, "expected a header with either {forecasts} or {readings}")
-  }
-
+  // A named_reader would refuse any name that's repeated, even among the columns that are ignored.
+  var reader = csv.reader(text, ',')
+  _ = reader.next()
+  names = reader.row.map(name => name.trim().lower_ascii())
+  kind = kind_of_file(names, reader.line)
   while reader.next() {
     invariant @row_count() + csv.table_of(reader.remaining(), ',').size
       == (old self).row_count() + rows_below_header(text)
 
-    if has_forecasts { @add_forecast(reader) } else { @add_reading(reader) }
+    row = Row { line: reader.line, names, cells: reader.row }
+    if row.cells.size != names.size {
+      fail bad_row(row, "a row has a different number of cells than the header")
+    }
+
+    match kind {
+      :forecasts => @add_forecast(row)
+      :readings => @add_reading(row)
+    }
   }
 }
 
-spec fn cell_in(row: csv.Reader, column: Str) -> Str { (row.get(column) else "").trim() }
+type Kind = forecasts | readings
 
-fn Archive.add_forecast(edit self, row: csv.Reader) {
+fn kind_of_file(names: [Text], line: Int) -> Kind {
+  has_forecasts = forecast_columns.all(name => names.has(name))
+  has_readings = reading_columns.all(name => names.has(name))
+  if has_forecasts == has_readings {
+    forecasts = forecast_columns.join(",")
+    readings = reading_columns.join(",")
+    fail BadInput { line, message: "expected a header with either {forecasts} or {readings}" }
+  }
+
+  for column in if has_forecasts { forecast_columns } else { reading_columns } {
+    if names.count(name => name == column) > 1 {
+      fail BadInput { line, message: "two columns are named {column}" }
+    }
+  }
+
+  if has_forecasts { :forecasts } else { :readings }
+}
+
+// A row of a file, with the names in its header.
+data Row { line: Int, names: [Text], cells: [Text] }
+
+spec fn cell_in(row: Row, column: Str) -> Str {
+  if row.names.find(column) is some(at) and row.cells.get(at) is some(cell) {
+    cell.trim()
+  } else {
+    ""
+  }
+}
+
+fn Archive.add_forecast(edit self, row: Row) {
   claim if succeeds { @row_count() == (old self).row_count() + 1 }
   claim identical(@readings, old @readings)
 
@@ -106,7 +138,7 @@ fn Archive.add_forecast(edit self, row: csv.Reader) {
   }
 }
 
-fn Archive.add_reading(edit self, row: csv.Reader) {
+fn Archive.add_reading(edit self, row: Row) {
   claim if succeeds { @row_count() == (old self).row_count() + 1 }
   claim identical(@forecasts, old @forecasts)
 
@@ -132,11 +164,12 @@ fn Archive.add_reading(edit self, row: csv.Reader) {
   @readings.get_or_insert(station, []).push(Reading { period: Period { start, end }, amount })
 }
 
-fn read_cell<T: Owned>(row: csv.Reader, column: Str, parse: fn(Str) -> T fails cells.Problem) -> T {
-  cell = row.get(column) else panic("the header has every column that's read")
+fn read_cell<T: Owned>(row: Row, column: Str, parse: fn(Str) -> T fails cells.Problem) -> T {
+  at = row.names.find(column) else panic("the header has every column that's read")
+  cell = row.cells[at]
   parse(cell.trim()) catch problem {
     fail bad_row(row, "{column} is \"{cell}\": {problem.message}")
   }
 }
 
-fn bad_row(row: csv.Reader, message: Str) -> BadInput { BadInput { line: row.line, message } }
+fn bad_row(row: Row, message: Str) -> BadInput { BadInput { line: row.line, message } }
