@@ -19,6 +19,11 @@ test "a length of time is in hours unless it has a unit" {
   expect window_length(each("", "0", "0h", "-6")) fails :window
 }
 
+test "a third of an hour that was exported as a float is 20 minutes" {
+  expect lead("0.3333333333333333") == 20m
+  expect window_length("0.16666666666666666") == 10m
+}
+
 test "a probability is from 0 to 1" {
   expect probability(each("0.3", ".30", "3e-1", "0.30000000000000004", "0.3000000119")) == 0.3
   expect probability("0") == 0
