@@ -24,6 +24,15 @@ test "a third of an hour that was exported as a float is 20 minutes" {
   expect window_length("0.16666666666666666") == 10m
 }
 
+type Seconds = Int where 1 <= it <= 31_622_400  // up to a year
+
+test "any length that was exported as a float reads back, in any unit" (seconds: Seconds) {
+  (suffix, unit) = each(("", 3600.0), ("h", 3600.0), ("m", 60.0), ("d", 86_400.0))
+  cell = "{(F64(seconds) / unit).to_fixed(each(12, 16))}{suffix}"
+  expect lead(cell) == seconds * 1s
+  expect window_length(cell) == seconds * 1s
+}
+
 test "a probability is from 0 to 1" {
   expect probability(each("0.3", ".30", "3e-1", "0.30000000000000004", "0.3000000119")) == 0.3
   expect probability("0") == 0
