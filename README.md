@@ -55,7 +55,8 @@ or have a unit, as in `90m` or `2d`. `probability` is from 0 to 1.
 Codes such as `-999` and `T` are refused, but a positive one such as `9999` would be read as rain.
 
 Times are ISO 8601, and need `Z` or an offset such as `+01:00`, so files from different time zones can
-be mixed. Probabilities and amounts are rounded to six decimal places as they're read.
+be mixed. As they're read, probabilities and amounts are rounded to six decimal places, and `lead` and
+`window` to a millisecond.
 
 Everything is held in memory. Eight million forecasts and 2.6 million readings took about 11 seconds
 and 1.4 GB.

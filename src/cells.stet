@@ -24,9 +24,11 @@ pub fn moment(cell: Str) -> Moment {
   parsed.moment() else fail Problem.time
 }
 
-// A plain number counts hours.
+// A plain number counts hours. Rounds to a millisecond, so that 20 minutes that were exported as
+// 0.3333333333333333 hours still end where a reading does.
 fn duration(cell: Str) -> Duration? {
-  time.parse_duration(if cell.to_float() is none { cell } else { "{cell}h" })
+  length = try time.parse_duration(if cell.to_float() is none { cell } else { "{cell}h" })
+  (length + 500us).round_down(1ms)
 }
 
 pub fn lead(cell: Str) -> Duration {
