@@ -86,6 +86,14 @@ test "a wrong command line or an unreadable file exits with 2" with scenarios {
   })
 }
 
+test "the help and a refusal give the threshold's real limit, and no other" with scenarios {
+  with_example(() => {
+    expect run_command("--help").stdout.contains("readings' unit (at least 0.000001) (required)")
+    expect run_command("-t -1 forecasts.csv")
+      == stopped(2, "--threshold must be at least 0.000001 (see --help)")
+  })
+}
+
 test "a reader that goes away ends the tool with 141" with scenarios {
   with_example(() => {
     process = start_command("-t 1 forecasts.csv readings.csv")
