@@ -94,6 +94,22 @@ test "the help and a refusal give the threshold's real limit, and no other" with
   })
 }
 
+type AnyNumber = Decimal(6)
+
+test "a threshold is used if it's above 0, and is otherwise told so" (given: AnyNumber)
+    with scenarios {
+  with_example(() => {
+    ran = run_command("-t {given} forecasts.csv readings.csv")
+    if given > 0 {
+      expect (ran.exit_code, ran.stderr) == (0, "")
+      shown = ran.stdout.trim_prefix("Rain is a total of ").cut(' ').0
+      expect AnyNumber.read(shown) == given
+    } else {
+      expect ran == stopped(2, "--threshold must be at least 0.000001 (see --help)")
+    }
+  })
+}
+
 test "a reader that goes away ends the tool with 141" with scenarios {
   with_example(() => {
     process = start_command("-t 1 forecasts.csv readings.csv")
