@@ -4,7 +4,8 @@ part proofs/gauge
 import ./periods { Coverage, Period }
 
 // Rainfall, in whichever unit the user's files and threshold share.
-pub type Amount = Decimal(6) where it >= 0
+pub type Rainfall = Decimal(6)
+pub type Amount = Rainfall where it >= 0
 
 // What fell during a period. The amount is none if the observation is missing.
 pub data Reading { period: Period, amount: Amount? }

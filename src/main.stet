@@ -3,7 +3,7 @@ import cli
 import io
 import system
 import ./archive { Archive, BadInput, rows_below_header }
-import ./gauge { Amount }
+import ./gauge { Amount, Rainfall }
 import ./report
 import ./verify
 
@@ -19,7 +19,7 @@ data Options {
 Options is cli.Cli { files as "FILE", threshold as "-t --threshold AMOUNT" }
 
 type Files = List<cli.File> where it.size > 0
-type Threshold = Amount where it >= 0.000001  // At 0, every window would be wet.
+type Threshold = Rainfall where it >= 0.000001  // At 0, every window would be wet.
 
 type Failure = bad_input(Text) | unreadable(Text)
 
