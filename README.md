@@ -59,7 +59,8 @@ be mixed. As they're read, probabilities and amounts are rounded to six decimal 
 `window` to a millisecond.
 
 Everything is held in memory. Eight million forecasts and 2.6 million readings took about 11 seconds
-and 1.4 GB.
+and 1.4 GB. Each different window is added up once, so many long ones take longer: a season of 24-hour
+windows that start every five minutes, with a reading every minute, takes a second for each station.
 
 ## What's proved
 
@@ -100,24 +101,24 @@ threshold that was given
 **The report**
 
 - Apart from its help, the command prints just one report, which is made from those results.
-- The report has the summary and a section for every lead time, and names every station that has
-  forecasts but no readings.
+- The stations that have forecasts but no readings are all found. The report leaves out none of its
+  parts: the summary, a section for every lead time, and a line for each of those stations.
 - A row's frequency is worked out as its wet share, rounded to four places.
 
 ## What's only tested
 
 The proofs start at the values that cells are read as, and stop at the parts of the report.
 
-- That good files are accepted, which kind a header makes a file, and that a refusal points to the
-  right line and has the right exit code.
+- That good files are accepted, which kind a header makes a file, which cell is taken for each column,
+  and that a refusal points to the right line and has the right exit code.
 - Reading times and lengths of time, and reading a number that's larger or has more places.
 - That nothing changes a forecast or a reading between its row and the end of loading. Only their
   number is proved over that stretch.
-- What the summary and the sections say: which number goes in which column, the count that's printed
-  for each reason, and the wording.
+- What the parts of the report say: which number goes in which column, the count that's printed for
+  each reason, the threshold and station names that are shown, and the wording.
 
 A test in src/main.tests runs the command on generated files, and compares its report with a plain
-model's. test/season.py checks all the numbers in a season's report against exact fractions, and needs
-Python 3.
+model's. test/season.py checks all the numbers in a season's report against exact fractions, and
+test/speed.py checks the time per row on several shapes of large input. Both need Python 3.
 
 Overflow isn't ruled out by proof. It's checked at run time, and would stop the run.
