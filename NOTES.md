@@ -1,7 +1,18 @@
 # Notes
 
 ## Open questions about the spec
-None.
+1. Should a dry total be trusted when other readings in its window contradict it? With 06:00 to 18:00
+   at 0, 06:00 to 12:00 at 5 and 12:00 to 18:00 at `NA`, the window is scored as dry, since only the
+   total fits it. With any number in place of that `NA`, it's a conflict. It could be one here too.
+   Likewise, a period that's listed both as 0 and as `NA` is scored as dry.
+2. Should a file have to end with a line break? One that's cut off inside its last amount, so that
+   `0.8` becomes `0.` or `0`, is scored as dry with no warning. Requiring the break would catch that,
+   but would refuse some sound CSV files.
+3. Should there be an option that names a code for missing, or a largest believable amount? A code such
+   as `9999` is scored as rain.
+4. Are six decimal places enough for an amount? Each is rounded before it's added. In metres, 720
+   readings of `4e-7` come to 0.000288, but are scored as dry at a threshold of 0.0002. Amounts could
+   keep more places, or one that's above 0 and rounds to 0 could be refused.
 
 ## Rules that must always hold
 1. A forecast is scored only when readings from its own station cover its exact window, with no gap
