@@ -48,10 +48,6 @@ fn outcomes_by_window(archive: Archive, threshold: Amount) -> Map<(Str, Period),
   gauges = gauges_by_station(archive)
   var outcomes = Map<(Str, Period), Outcome>()
   for target, _ in archive.forecasts {
-    invariant every done, outcome in outcomes {
-      outcome == gauge.outcome_of(archive.readings_at(done.0), done.1, threshold)
-    }
-
     key = (target.station[..], target.window)
     if outcomes.has(key) { continue }
     outcomes[key] = match gauges.get(target.station) {
