@@ -285,6 +285,115 @@ test "stations with no readings are named once each, in order, and are gaps" wit
   expect_report(forecasts, readings, summary, sections)
 }
 
+// A forecast for 06:00 to 18:00 on March 1.
+fn daytime_forecast(station: Str, probability: Str) -> Text {
+  "{station},2026-03-01T06:00Z,0,12,{probability}"
+}
+
+// A reading between two hours of March 1.
+fn reading(station: Str, start: Int, end: Int, amount: Str) -> Text {
+  "{station},2026-03-01T{start.zero_pad(2)}:00Z,2026-03-01T{end.zero_pad(2)}:00Z,{amount}"
+}
+
+fn expect_daytime_conflict(readings: [Text]) {
+  summary = """
+    Lead  Scored  Excluded  Brier  Reliability  Resolution  Uncertainty
+      0h       0         1      -            -           -            -
+    """
+  section = """
+    Lead 0h (windows of 12h)
+    Nothing could be scored.
+    Excluded 1 (conflict): overlapping readings disagree on whether it rained
+    """
+  expect_report([daytime_forecast("Kew", "0.8")], readings, summary, section)
+}
+
+test "a dry total conflicts with rain inside it, though the rest is missing" with scenarios {
+  expect_daytime_conflict([
+    reading("Kew", 6, 18, "0"),
+    reading("Kew", 6, 12, "5"),
+    reading("Kew", 12, 18, "NA"),
+  ])
+}
+
+test "readings inside a dry total add up if they lie apart, but not if they overlap"
+    with scenarios {
+  forecasts = [
+    daytime_forecast("Apart", "0.8"),
+    daytime_forecast("Below", "0.2"),
+    daytime_forecast("Overlap", "0.2"),
+    daytime_forecast("Repeat", "0.2"),
+  ]
+  readings = [
+    reading("Apart", 6, 18, "0.1"),
+    reading("Apart", 6, 7, "0.1"),
+    reading("Apart", 17, 18, "0.1"),
+    reading("Below", 6, 18, "0"),
+    reading("Below", 7, 8, "0.19"),
+    reading("Overlap", 6, 18, "0.1"),
+    reading("Overlap", 7, 9, "0.1"),
+    reading("Overlap", 8, 10, "0.1"),
+    reading("Repeat", 6, 18, "0.1"),
+    reading("Repeat", 7, 8, "0.1"),
+    reading("Repeat", 7, 8, "0.1"),
+  ]
+  summary = """
+    Lead  Scored  Excluded   Brier  Reliability  Resolution  Uncertainty
+      0h       3         1  0.0400       0.0400      0.0000       0.0000
+    """
+  section = """
+    Lead 0h (windows of 12h)
+    Probability  Scored  Rained  Frequency
+           0.20       3       0     0.0000
+    Excluded 1 (conflict): overlapping readings disagree on whether it rained
+    """
+  expect_report(forecasts, readings, summary, section)
+}
+
+test "two small readings contradict a dry total, though a larger one hides them" with scenarios {
+  expect_daytime_conflict([
+    reading("Kew", 6, 18, "0"),
+    reading("Kew", 6, 12, "0.15"),
+    reading("Kew", 7, 8, "0.1"),
+    reading("Kew", 9, 10, "0.1"),
+  ])
+}
+
+test "only a dry window is contradicted, and only by rain that's wholly inside it" with scenarios {
+  forecasts = [
+    daytime_forecast("Across", "0.2"),
+    daytime_forecast("Both", "0.2"),
+    daytime_forecast("Wet", "0.8"),
+    daytime_forecast("Gap", "0.8"),
+    daytime_forecast("Outage", "0.8"),
+  ]
+  readings = [
+    reading("Across", 6, 18, "0"),
+    reading("Across", 17, 19, "5"),
+    reading("Both", 6, 18, "0"),
+    reading("Both", 6, 18, "NA"),
+    reading("Wet", 6, 18, "3"),
+    reading("Wet", 6, 12, "0"),
+    "Wet,2026-03-01T00:00Z,2026-03-02T00:00Z,0",
+    reading("Gap", 6, 12, "5"),
+    reading("Outage", 6, 12, "5"),
+    reading("Outage", 12, 18, "NA"),
+  ]
+  summary = """
+    Lead  Scored  Excluded   Brier  Reliability  Resolution  Uncertainty
+      0h       3         2  0.0400       0.0400      0.2222       0.2222
+    """
+  section = """
+    Lead 0h (windows of 12h)
+    Probability  Scored  Rained  Frequency
+           0.20       2       0     0.0000
+           0.80       1       1     1.0000
+    Excluded 1 (gap): no reading is listed for some or all of the window
+    Excluded 1 (missing): a reading in the window is marked as missing
+    """
+  expect_report(forecasts, readings, summary, section)
+}
+
 // A small world, in which forecasts and readings often meet. Each type has few values.
 type Station = ayr | kew
 type Hour = Int where 0 <= it <= 2
