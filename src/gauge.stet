@@ -151,6 +151,34 @@ pub spec fn has_outage(readings: [Reading], window: Period) -> Bool {
   }
 }
 
+// Says that the chosen readings are among the others, that each is measured and lies wholly inside
+// the window, and that no two share any time. So none is chosen twice.
+pub spec fn lie_apart(chosen: [Reading], readings: [Reading], window: Period) -> Bool {
+  (every reading in chosen {
+    readings.has(reading)
+      and reading.amount is not none
+      and window.start <= reading.period.start
+      and reading.period.end <= window.end
+  })
+    and every j in 0..chosen.size {
+      every i in 0..j {
+        chosen[i].period.end <= chosen[j].period.start
+          or chosen[j].period.end <= chosen[i].period.start
+      }
+    }
+}
+
+pub spec fn rain_in(chosen: [Reading]) -> Int {
+  chosen.sum(reading => reading.amount?.units else 0)
+}
+
+// Says that readings inside the window, with no time counted twice, measured enough to be rain.
+pub spec fn has_rain_inside(readings: [Reading], window: Period, threshold: Amount) -> Bool {
+  any chosen: [Reading] {
+    lie_apart(chosen, readings, window) and rain_in(chosen) >= threshold.units
+  }
+}
+
 // What some readings say of a window, which is wet if its total is at least the threshold. If no
 // run fits it, the reason is the first that applies of gap, missing and overhang.
 pub spec fn outcome_of(readings: [Reading], window: Period, threshold: Amount) -> Outcome {
@@ -164,6 +192,7 @@ pub spec fn outcome_of(readings: [Reading], window: Period, threshold: Amount) -
 
   if has_wet_run and has_dry_run { return :excluded(:conflict) }
   if has_wet_run { return :wet }
+  if has_dry_run and has_rain_inside(readings, window, threshold) { return :excluded(:conflict) }
   if has_dry_run { return :dry }
   if not is_listed(readings, window) { return :excluded(:gap) }
   if has_outage(readings, window) { :excluded(:missing) } else { :excluded(:overhang) }
@@ -174,6 +203,9 @@ pub fn Gauge.outcome(self, window: Period, threshold: Amount) -> Outcome {
 
   // No instant of a scored window went unmeasured.
   claim if result is :wet | :dry { is_fully_measured(@readings, window) }
+
+  // Rain that was measured inside a window never passes for dry weather.
+  claim if result is :dry { not has_rain_inside(@readings, window, threshold) }
 
   proof scored_was_measured(@readings, window, threshold)
   totals = @totals(window) else return :excluded(@misfit(window))
@@ -234,4 +266,16 @@ pub proof fn outage_stays_missing(before: Gauge, after: Gauge, window: Period, t
   claim if before.outcome(window, threshold) is :excluded(:missing) {
     after.outcome(window, threshold) is not :excluded(:gap | :overhang)
   }
+}
+
+// The gauge never calls a morning wet and its whole day dry.
+pub proof fn wet_is_never_inside_dry(
+  gauge: Gauge,
+  inner: Period,
+  outer: Period,
+  threshold: Amount,
+) {
+  require outer.start <= inner.start, inner.end <= outer.end
+
+  claim if gauge.outcome(inner, threshold) is :wet { gauge.outcome(outer, threshold) is not :dry }
 }

@@ -77,6 +77,21 @@ fn model_totals(rows: [Row], start: Int, end: Int) -> List<Int> {
   totals
 }
 
+// Lists the total of every set of measured rows within the hours, of which no two share an hour.
+fn model_sums(rows: [Row], start: Int, end: Int) -> List<Int> {
+  if start == end { return [0] }
+
+  // Either none of the set starts in the first hour, or just one does.
+  var sums = model_sums(rows, start + 1, end)
+  for row in rows {
+    if row.start == start and start + row.length <= end and row.rain is some(rain) {
+      for rest in model_sums(rows, start + row.length, end) { sums.push_unique(rain + rest) }
+    }
+  }
+
+  sums
+}
+
 fn model_misfit(rows: [Row], start: Int, end: Int) -> Exclusion {
   var reason = Exclusion.overhang
   for hour in start..end {
@@ -92,10 +107,15 @@ fn model_outcome(rows: [Row], start: Int, end: Int, threshold: Int) -> Outcome {
   totals = model_totals(rows, start, end)
   if totals.is_empty() { return :excluded(model_misfit(rows, start, end)) }
   if totals.all(total => total >= threshold) { return :wet }
-  if totals.all(total => total < threshold) { :dry } else { :excluded(:conflict) }
+  if totals.any(total => total >= threshold) { return :excluded(:conflict) }
+  if model_sums(rows, start, end).any(sum => sum >= threshold) {
+    :excluded(:conflict)
+  } else {
+    :dry
+  }
 }
 
-test "every window's outcome matches a search of all the runs" (rows: List<Row>) {
+test "every window's outcome matches a search of all the runs and sets" (rows: List<Row>) {
   gauge = Gauge(
     rows.map(row => fell(row.start, row.start + row.length, row.rain.map(rain => Amount(rain))))
   )

@@ -443,6 +443,18 @@ fn model_totals(readings: [Observation], start: Int, end: Int) -> List<Int> {
   totals
 }
 
+// Tries every set of the measured readings within the hours, of which no two share an hour.
+fn model_most_inside(readings: [Observation], start: Int, end: Int) -> Int {
+  var most = 0
+  for each in readings {
+    if start <= each.start and each.start + each.length <= end and each.rain is some(rain) {
+      most = max(most, rain + model_most_inside(readings, each.start + each.length, end))
+    }
+  }
+
+  most
+}
+
 type Verdict = wet | dry | gap | missing | overhang | conflict
 
 // A total of 2 is rain.
@@ -454,7 +466,10 @@ fn model_verdict(forecast: Forecast, all_readings: [Observation]) -> Verdict {
     return if totals.any(total => total < 2) { :conflict } else { :wet }
   }
 
-  if not totals.is_empty() { return :dry }
+  if not totals.is_empty() {
+    return if model_most_inside(readings, forecast.start, end) >= 2 { :conflict } else { :dry }
+  }
+
   var verdict = Verdict.overhang
   for hour in forecast.start..end {
     during = readings.filter(each => each.start <= hour < each.start + each.length)
