@@ -1,16 +1,12 @@
 # Notes
 
 ## Open questions about the spec
-1. Should a dry total be trusted when other readings in its window contradict it? With 06:00 to 18:00
-   at 0, 06:00 to 12:00 at 5 and 12:00 to 18:00 at `NA`, the window is scored as dry, since only the
-   total fits it. With any number in place of that `NA`, it's a conflict. It could be one here too.
-   Likewise, a period that's listed both as 0 and as `NA` is scored as dry.
-2. Should a file have to end with a line break? One that's cut off inside its last amount, so that
+1. Should a file have to end with a line break? One that's cut off inside its last amount, so that
    `0.8` becomes `0.` or `0`, is scored as dry with no warning. Requiring the break would catch that,
    but would refuse some sound CSV files.
-3. Should there be an option that names a code for missing, or a largest believable amount? A code such
+2. Should there be an option that names a code for missing, or a largest believable amount? A code such
    as `9999` is scored as rain.
-4. Are six decimal places enough for an amount? Each is rounded before it's added. In metres, 720
+3. Are six decimal places enough for an amount? Each is rounded before it's added. In metres, 720
    readings of `4e-7` come to 0.000288, but are scored as dry at a threshold of 0.0002. Amounts could
    keep more places, or one that's above 0 and rounds to 0 could be refused.
 
@@ -24,6 +20,8 @@
 6. Reliability minus resolution plus uncertainty matches the score, apart from rounding.
 7. Input that can't be understood stops the run and is pointed out. It's never skipped or guessed at.
 8. Adding a measured reading never moves a forecast from `missing` to `overhang`.
+9. No window is scored dry when readings inside it, with no time counted twice, measured enough to
+   count as rain.
 
 ## Other rules that a user would notice
 - A total that equals the threshold is rain, as in "0.2 mm or more".
@@ -43,7 +41,9 @@
      readings cover that time. One that only touches the window's start or end shares none.
   3. `overhang`.
 - A window that measured readings fit is scored, or excluded as a conflict, whatever is marked as
-  missing.
+  missing. So a period that's listed both as 0 and as `NA` is dry.
+- Readings inside a window can only turn it from dry to a conflict. A wet total stands though a longer
+  one is 0, and a window that no run fits keeps its reason, however much rain is inside it.
 - The reliability table has a row for each distinct probability, with no wider bins.
 - Scores and frequencies are rounded to four places, and a half upward. The three parts are worked
   out to a trillionth first, so one that's exactly halfway, or that close to it, may go either way.

@@ -33,6 +33,11 @@ prints
     Excluded 1 (missing): a reading in the window is marked as missing
 
 A window is wet if its total is at least the threshold, which is in the same unit as the readings.
+A dry total is excluded as a conflict if readings that lie wholly inside its window add up to the
+threshold or more. They may touch or lie apart, but those that share time are never added together.
+A reading that reaches outside the window is no evidence either way, since its rain may have fallen
+there: a total of 0 for 06:00 to 18:00 is still dry beside a 5 for 17:00 to 19:00.
+
 The exit code is 1 for bad data, 2 for a wrong option or an unreadable file, and 3 if the report
 couldn't be written.
 
@@ -81,9 +86,12 @@ threshold that was given
 
 - A missing observation never passes for dry weather. No row of a reliability table counts more
   forecasts than had every instant of their window measured at their own station.
-- A forecast is wet or dry exactly when measured readings from its own station fit its window end to
-  end, with no gap or overhang, and every such run of readings falls on that side of the threshold. So
-  no rain is counted twice. If runs fall on both sides, it's a conflict.
+- No window is scored dry when readings inside it, with no time counted twice, measured enough to
+  count as rain. Nor does a gauge ever call a window dry and a part of it wet.
+- A forecast is wet exactly when measured readings from its own station fit its window end to end,
+  with no gap or overhang, and every such run of readings reaches the threshold. So no rain is counted
+  twice. It's dry exactly when a run fits, and neither a run nor any set of readings that lie inside
+  the window and share no time reaches the threshold. Any other window that a run fits is a conflict.
 - A window that no run of measured readings fits is a gap if some of it has no reading listed, as at a
   station with no readings. Otherwise it's missing if a reading that's marked as missing shares some
   time with it, and an overhang if none does.

@@ -38,6 +38,12 @@ pub fn Gauge.new(take readings: List<Reading>) -> Gauge {
   Gauge { readings, listed, outages }
 }
 
+fn Gauge.starting_inside(self, window: Period) -> [Reading] {
+  first = @readings.partition_point(reading => reading.period.start < window.start)
+  after_last = @readings.partition_point(reading => reading.period.start < window.end)
+  @readings[first..after_last]
+}
+
 // Says that some run of measured readings fits from `start` to `end` exactly, each starting where
 // the one before it ends, and that their amounts add up to `total` units.
 pub spec fn has_run(readings: [Reading], start: Moment, end: Moment, total: Int) -> Bool {
@@ -64,9 +70,7 @@ fn Gauge.totals(self, window: Period) -> Totals? {
     }
   }
 
-  first = @readings.partition_point(reading => reading.period.start < window.start)
-  after_last = @readings.partition_point(reading => reading.period.start < window.end)
-  starting_inside = @readings[first..after_last]
+  starting_inside = @starting_inside(window)
 
   // The totals from the window's start to each time at which a run ends.
   var reached = Map<Moment, Totals>()
@@ -100,6 +104,39 @@ fn extend_runs(edit reached: Map<Moment, Totals>, reading: Reading) {
   }
 
   reached[reading.period.end] = after
+}
+
+// The most that readings inside the window add up to, in an Amount's units, with no time counted
+// twice. They needn't fit the window, or touch each other.
+fn Gauge.most_inside(self, window: Period) -> i128 {
+  claim is_most_inside(result, @readings, window)
+
+  readings = @starting_inside(window)
+
+  // The answer for the readings from each position on.
+  var most_from = List.filled(readings.size + 1, i128(0))
+  proof most_of_none_is_zero(window)
+  for at, reading in reverse readings {
+    invariant most_from.size == readings.size + 1
+    invariant every from in at..=readings.size {
+      is_most_inside(most_from[from], readings[from..], window)
+    }
+
+    var most = most_from[at + 1]
+    proof first_adds_nothing(readings[at..], window, most)
+
+    // Most readings in a dry window are 0, and aren't worth a search.
+    if reading.amount is some(amount) and amount > 0 and reading.period.end <= window.end {
+      next = readings.partition_point(later => later.period.start < reading.period.end)
+      proof first_is_in_or_out(readings[at..], readings[next..], window, most, most_from[next])
+      most = max(most, most_from[next] + amount.units)
+    }
+
+    most_from[at] = most
+  }
+
+  proof outside_adds_nothing(readings, @readings, window, most_from[0])
+  most_from[0]
 }
 
 // Why a forecast can't be scored.
@@ -151,30 +188,33 @@ pub spec fn has_outage(readings: [Reading], window: Period) -> Bool {
   }
 }
 
+// Some readings, for a claim to choose from all such. A plain list would have a limit on its size.
+pub spec data Choice { readings: List<Reading> }
+
 // Says that the chosen readings are among the others, that each is measured and lies wholly inside
 // the window, and that no two share any time. So none is chosen twice.
-pub spec fn lie_apart(chosen: [Reading], readings: [Reading], window: Period) -> Bool {
-  (every reading in chosen {
+pub spec fn lie_apart(chosen: Choice, readings: [Reading], window: Period) -> Bool {
+  (every reading in chosen.readings {
     readings.has(reading)
       and reading.amount is not none
       and window.start <= reading.period.start
       and reading.period.end <= window.end
   })
-    and every j in 0..chosen.size {
+    and every j in 0..chosen.readings.size {
       every i in 0..j {
-        chosen[i].period.end <= chosen[j].period.start
-          or chosen[j].period.end <= chosen[i].period.start
+        chosen.readings[i].period.end <= chosen.readings[j].period.start
+          or chosen.readings[j].period.end <= chosen.readings[i].period.start
       }
     }
 }
 
-pub spec fn rain_in(chosen: [Reading]) -> Int {
-  chosen.sum(reading => reading.amount?.units else 0)
+pub spec fn rain_in(chosen: Choice) -> Int {
+  chosen.readings.sum(reading => reading.amount?.units else 0)
 }
 
 // Says that readings inside the window, with no time counted twice, measured enough to be rain.
 pub spec fn has_rain_inside(readings: [Reading], window: Period, threshold: Amount) -> Bool {
-  any chosen: [Reading] {
+  any chosen: Choice {
     lie_apart(chosen, readings, window) and rain_in(chosen) >= threshold.units
   }
 }
@@ -211,7 +251,7 @@ pub fn Gauge.outcome(self, window: Period, threshold: Amount) -> Outcome {
   totals = @totals(window) else return :excluded(@misfit(window))
   if totals.least >= threshold.units {
     :wet
-  } else if totals.most < threshold.units {
+  } else if totals.most < threshold.units and @most_inside(window) < threshold.units {
     :dry
   } else {
     :excluded(:conflict)
@@ -278,4 +318,12 @@ pub proof fn wet_is_never_inside_dry(
   require outer.start <= inner.start, inner.end <= outer.end
 
   claim if gauge.outcome(inner, threshold) is :wet { gauge.outcome(outer, threshold) is not :dry }
+
+  prove every total: i128 {
+    if total >= threshold.units and has_run(gauge.readings, inner.start, inner.end, total) {
+      has_rain_inside(gauge.readings, outer, threshold)
+    }
+  } by {
+    run_lies_apart(gauge.readings, outer, inner.start, inner.end, total)
+  }
 }

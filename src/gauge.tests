@@ -50,9 +50,15 @@ test "readings conflict only if they disagree on whether it rained" {
   expect morning([fell(6, 12, 1), fell(6, 9, 0), fell(9, 12, 0.9)]) == :wet
 }
 
+test "rain inside a dry total is a conflict once it reaches the threshold exactly" {
+  expect morning([fell(6, 12, 0), fell(7, 8, 0.1), fell(8, 9, 0.7)]) == :excluded(:conflict)
+  expect morning([fell(6, 12, 0), fell(7, 8, 0.1), fell(8, 9, 0.699999)]) == :dry
+}
+
 test "the largest amounts don't overflow" {
   most = Amount.units(Int.max_value())
   expect morning([fell(6, 9, most), fell(9, 12, most)]) == :wet
+  expect morning([fell(6, 12, 0), fell(6, 7, most), fell(8, 9, most)]) == :excluded(:conflict)
 }
 
 // A small world, in which readings often touch and overlap.

@@ -28,6 +28,7 @@ class Season:
     copies: int = 1  # of each reading
     has_totals: bool = False  # for each window, beside the readings
     is_shuffled: bool = False
+    rain: float = 0.1  # in each minute
 
 
 # Each has far more of something than the easy one does.
@@ -42,6 +43,10 @@ HARD = [
     Season(days=1, stations=30_000, reading=DAY, window=DAY),
     Season(days=1, leads=5000),
     Season(stations=100, probabilities=1_000_000),
+    # These windows are dry, though no reading is 0, so each is searched for rain inside it.
+    Season(reading=1, leads=60, window=DAY, has_totals=True, rain=0.000001),
+    Season(days=90, reading=1, issued_every=30 * DAY, window=30 * DAY, rain=0.000001),
+    Season(copies=50, leads=100, window=DAY, rain=0.000001),
 ]
 
 
@@ -60,7 +65,8 @@ def reading_rows(season):
         periods += [(start, season.window) for start in window_starts(season)]
     for station in range(season.stations):
         for start, length in periods * season.copies:
-            yield f"{station},{timestamp(start)},{timestamp(start + length)},{length / 10}\n"
+            amount = round(length * season.rain, 6)
+            yield f"{station},{timestamp(start)},{timestamp(start + length)},{amount}\n"
 
 
 def forecast_rows(season):

@@ -1,4 +1,4 @@
-// The lemmas behind the gauge's claims. Each follows a run backward from its last reading.
+// The lemmas behind the gauge's claims. Those about a run follow it backward from its last reading.
 part of gauge
 
 spec fn are_reached(readings: [Reading], start: Moment, end: Moment, totals: Totals) -> Bool {
@@ -77,5 +77,147 @@ proof fn run_carries_over(from: [Reading], to: [Reading], start: Moment, end: Mo
   )
   if start < end and last is some(reading) and reading.amount is some(amount) {
     run_carries_over(from, to, start, reading.period.start, total - amount.units)
+  }
+}
+
+spec fn Choice.plus(self, reading: Reading) -> Choice { Choice { readings: @readings + [reading] } }
+
+// Says that some readings which lie apart inside the window add up to `most`, and none to more.
+spec fn is_most_inside(most: Int, readings: [Reading], window: Period) -> Bool {
+  (any chosen: Choice {
+    lie_apart(chosen, readings, window) and rain_in(chosen) == most
+  })
+    and every chosen: Choice {
+      if lie_apart(chosen, readings, window) { rain_in(chosen) <= most }
+    }
+}
+
+proof fn most_of_none_is_zero(window: Period) {
+  claim is_most_inside(0, [], window)
+
+  nothing = Choice { readings: [] }
+  prove lie_apart(nothing, [], window) and rain_in(nothing) == 0
+}
+
+// A set that has the first reading is that one, and a set of those that start after it has ended.
+proof fn first_is_in_or_out(
+  readings: [Reading],
+  later: [Reading],
+  window: Period,
+  without_first: Int,
+  of_later: Int,
+) {
+  require readings.size > 0, lie_apart(Choice { readings: [readings[0]] }, readings, window)
+  require every reading in readings { readings[0].period.start <= reading.period.start }
+  require every reading in later {
+    readings.has(reading) and readings[0].period.end <= reading.period.start
+  }
+
+  require every reading in readings {
+    if readings[0].period.end <= reading.period.start { later.has(reading) }
+  }
+
+  require is_most_inside(without_first, readings[1..], window)
+  require is_most_inside(of_later, later, window)
+
+  spec first = readings[0]
+  spec with_first = of_later + (first.amount?.units else 0)
+  claim is_most_inside(max(without_first, with_first), readings, window)
+
+  prove every chosen: Choice {
+    if lie_apart(chosen, readings, window) { rain_in(chosen) <= max(without_first, with_first) }
+  } by {
+    if chosen.readings.find(first) is some(at) {
+      others = Choice { readings: chosen.readings.without(at) }
+      prove lie_apart(others, later, window)
+      prove rain_in(others) == rain_in(chosen) - (first.amount?.units else 0)
+    } else {
+      prove lie_apart(chosen, readings[1..], window)
+    }
+  }
+
+  prove every chosen: Choice {
+    if lie_apart(chosen, later, window) {
+      lie_apart(chosen.plus(first), readings, window)
+        and rain_in(chosen.plus(first)) == rain_in(chosen) + (first.amount?.units else 0)
+    }
+  }
+
+  prove every chosen: Choice {
+    if lie_apart(chosen, readings[1..], window) { lie_apart(chosen, readings, window) }
+  }
+}
+
+proof fn first_adds_nothing(readings: [Reading], window: Period, most: Int) {
+  require readings.size > 0, is_most_inside(most, readings[1..], window)
+
+  spec first = readings[0]
+  spec is_useless = (first.amount?.units else 0) == 0 or first.period.end > window.end
+  claim if is_useless { is_most_inside(most, readings, window) }
+
+  prove every chosen: Choice {
+    if is_useless and lie_apart(chosen, readings, window) { rain_in(chosen) <= most }
+  } by {
+    if chosen.readings.find(first) is some(at) {
+      others = Choice { readings: chosen.readings.without(at) }
+      prove lie_apart(others, readings[1..], window)
+      prove rain_in(others) == rain_in(chosen)
+    } else {
+      prove lie_apart(chosen, readings[1..], window)
+    }
+  }
+
+  prove every chosen: Choice {
+    if lie_apart(chosen, readings[1..], window) { lie_apart(chosen, readings, window) }
+  }
+}
+
+proof fn outside_adds_nothing(inside: [Reading], readings: [Reading], window: Period, most: Int) {
+  require every reading in inside { readings.has(reading) }
+  require every reading in readings {
+    if window.start <= reading.period.start < window.end { inside.has(reading) }
+  }
+
+  require is_most_inside(most, inside, window)
+  claim is_most_inside(most, readings, window)
+
+  prove every chosen: Choice {
+    lie_apart(chosen, readings, window) == lie_apart(chosen, inside, window)
+  }
+}
+
+proof fn run_lies_apart(
+  readings: [Reading],
+  window: Period,
+  start: Moment,
+  end: Moment,
+  total: Int,
+) {
+  require window.start <= start, end <= window.end, has_run(readings, start, end, total)
+  claim any chosen: Choice {
+    lie_apart(chosen, readings, window)
+      and rain_in(chosen) == total
+      and every reading in chosen.readings { reading.period.end <= end }
+  }
+
+  decreases end.micros() - start.micros()
+
+  last = readings.first_where(
+    last => last.period.end == end
+      and last.amount is some(amount)
+      and has_run(readings, start, last.period.start, total - amount.units)
+  )
+  if start < end and last is some(reading) and reading.amount is some(amount) {
+    run_lies_apart(readings, window, start, reading.period.start, total - amount.units)
+    prove every chosen: Choice {
+      if lie_apart(chosen, readings, window)
+          and (every earlier in chosen.readings { earlier.period.end <= reading.period.start }) {
+        lie_apart(chosen.plus(reading), readings, window)
+          and rain_in(chosen.plus(reading)) == rain_in(chosen) + amount.units
+      }
+    }
+  } else {
+    prove lie_apart(Choice { readings: [] }, readings, window)
+      and rain_in(Choice { readings: [] }) == 0
   }
 }
