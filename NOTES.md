@@ -1,14 +1,7 @@
 # Notes
 
 ## Open questions about the spec
-1. Should a file have to end with a line break? One that's cut off inside its last amount, so that
-   `0.8` becomes `0.` or `0`, is scored as dry with no warning. Requiring the break would catch that,
-   but would refuse some sound CSV files.
-2. Should there be an option that names a code for missing, or a largest believable amount? A code such
-   as `9999` is scored as rain.
-3. Are six decimal places enough for an amount? Each is rounded before it's added. In metres, 720
-   readings of `4e-7` come to 0.000288, but are scored as dry at a threshold of 0.0002. Amounts could
-   keep more places, or one that's above 0 and rounds to 0 could be refused.
+None.
 
 ## Rules that must always hold
 1. A forecast is scored only when readings from its own station cover its exact window, with no gap
@@ -22,6 +15,7 @@
 8. Adding a measured reading never moves a forecast from `missing` to `overhang`.
 9. No window is scored dry when readings inside it, with no time counted twice, measured enough to
    count as rain.
+10. A file with named codes gives just the report that it would give with `NA` in their place.
 
 ## Other rules that a user would notice
 - A total that equals the threshold is rain, as in "0.2 mm or more".
@@ -49,4 +43,6 @@
   out to a trillionth first, so one that's exactly halfway, or that close to it, may go either way.
 - A lead time with nothing to score shows `-` for its scores, and the run still succeeds.
 - The threshold has to be above 0, with at most six decimal places.
+- A code for `--missing` may be 0, and repeating one is harmless. One that isn't a number with at most
+  six decimal places, such as `T` or `NA`, is a wrong option. Zeros at its end don't count as places.
 - A day in `lead` or `window` is always 24 hours, even across a clock change.
