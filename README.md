@@ -61,7 +61,11 @@ Codes such as `-999` and `T` are refused, but a positive one such as `9999` woul
 
 Times are ISO 8601, and need `Z` or an offset such as `+01:00`, so files from different time zones can
 be mixed. As they're read, probabilities and amounts are rounded to six decimal places, and `lead` and
-`window` to a millisecond.
+`window` to a millisecond. Each amount is rounded before it's added, so if yours are very small, use a
+unit such as millimetres: in metres, `4e-7` is read as 0.
+
+A file needn't end with a line break. So one that's cut off inside its last number can't be detected,
+and a last amount of `0.8` that has become `0.` is read as 0. Check that your files are whole.
 
 Everything is held in memory. Eight million forecasts and 2.6 million readings took about 11 seconds
 and 1.4 GB. Each different window is added up once, so many long ones take longer: a season of 24-hour
