@@ -57,7 +57,14 @@ or have a unit, as in `90m` or `2d`. `probability` is from 0 to 1.
     Kew,2026-03-02T12:00Z,2026-03-02T18:00Z,NA
 
 `amount` is what fell from `start` to `end`. Leave it empty, or write `NA` or `NaN`, if it's missing.
-Codes such as `-999` and `T` are refused, but a positive one such as `9999` would be read as rain.
+If your files have a code for missing, name it with `--missing`, once for each code:
+
+    tmp/main --threshold 0.2 --missing 9999 --missing -999 forecasts.csv readings.csv
+
+Every amount that equals a code is then a missing reading, in all files. A code is a number with at
+most six decimal places. It matches by value once the amount is rounded, so `9999` matches `9999.0` and
+`9.999e3`. It never applies to another column, or to a window's total. Unless they're named, `9999` is
+read as rain and `-999` stops the run. A letter such as `T` always stops it.
 
 Times are ISO 8601, and need `Z` or an offset such as `+01:00`, so files from different time zones can
 be mixed. As they're read, probabilities and amounts are rounded to six decimal places, and `lead` and
@@ -81,9 +88,10 @@ These hold for every run that finishes.
   printed. Otherwise there are just as many forecasts and readings as the files have rows.
 - Adding a row stores the values that its cells were read as, under its own station, and changes
   nothing else. A forecast's window starts exactly its lead time after issue.
-- An amount is missing exactly when its cell is empty, `NA` or `NaN`, in upper or lower case. Any other
-  amount, and every probability, has to be a number. A decimal below a trillion with up to six places
-  is read exactly, or refused if it's out of range.
+- An amount is missing exactly when its cell is empty, `NA` or `NaN`, in upper or lower case, or is
+  read as a number that `--missing` named. Any other amount, and every probability, has to be a number.
+  A decimal below a trillion with up to six places is read exactly, or refused if it's out of range.
+- Every reading in every file is checked against all the codes, and no amount that's stored equals one.
 
 **The results that the report is made from,** for the forecasts and readings that were read, and the
 threshold that was given
@@ -124,6 +132,8 @@ The proofs start at the values that cells are read as, and stop at the parts of 
 - That good files are accepted, which kind a header makes a file, which cell is taken for each column,
   and that a refusal points to the right line and has the right exit code.
 - Reading times and lengths of time, and reading a number that's larger or has more places.
+- That a whole report with named codes is the one that `NA` would give. Each cell is proved to be
+  stored as `NA` would be.
 - That nothing changes a forecast or a reading between its row and the end of loading. Only their
   number is proved over that stretch.
 - What the parts of the report say: which number goes in which column, the count that's printed for

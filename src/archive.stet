@@ -1,7 +1,7 @@
 // Collects forecasts and readings from CSV files, and tells the two kinds apart by their headers.
 import csv
 import time
-import ./cells
+import ./cells { Code }
 import ./gauge { Reading }
 import ./periods { Period }
 import ./scores { Probability }
@@ -36,18 +36,22 @@ pub spec fn rows_below_header(text: Str) -> Int {
 
 pub fn Archive.new() -> Archive { Archive {} }
 
-pub fn Archive.add_file(edit self, text: Str) {
+// An amount that equals one of the codes is a missing reading.
+pub fn Archive.add_file(edit self, text: Str, codes: [Code]) {
   // No row is skipped, and none replaces another.
   claim if succeeds {
     @row_count() == (old self).row_count() + rows_below_header(text)
   }
 
-  @add_rows(text) catch csv.ParseError(e) {
+  // Every reading is checked against all the codes.
+  claim before Archive.add_reading(_, _, checked) { checked == codes }
+
+  @add_rows(text, codes) catch csv.ParseError(e) {
     fail BadInput { line: e.line, message: "{e.kind.message()}" }
   }
 }
 
-fn Archive.add_rows(edit self, text: Str) {
+fn Archive.add_rows(edit self, text: Str, codes: [Code]) {
   claim if succeeds {
     @row_count() == (old self).row_count() + rows_below_header(text)
   }
@@ -68,7 +72,7 @@ fn Archive.add_rows(edit self, text: Str) {
 
     match kind {
       :forecasts => @add_forecast(row)
-      :readings => @add_reading(row)
+      :readings => @add_reading(row, codes)
     }
   }
 }
@@ -138,7 +142,7 @@ fn Archive.add_forecast(edit self, row: Row) {
   }
 }
 
-fn Archive.add_reading(edit self, row: Row) {
+fn Archive.add_reading(edit self, row: Row, codes: [Code]) {
   claim if succeeds { @row_count() == (old self).row_count() + 1 }
   claim identical(@forecasts, old @forecasts)
 
@@ -153,13 +157,13 @@ fn Archive.add_reading(edit self, row: Row) {
       and @readings_at(named) == (old self).readings_at(named) + [added]
       and added.period.start == cells.moment(cell_in(row, "start"))
       and added.period.end == cells.moment(cell_in(row, "end"))
-      and added.amount == cells.amount(cell_in(row, "amount"))
+      and added.amount == cells.amount(cell_in(row, "amount"), codes)
   }
 
   station = read_cell(row, "station", cells.station)
   start = read_cell(row, "start", cells.moment)
   end = read_cell(row, "end", cells.moment)
-  amount = read_cell(row, "amount", cells.amount)
+  amount = read_cell(row, "amount", cell => cells.amount(cell, codes))
   if end <= start { fail bad_row(row, "the reading has to end after it starts") }
   @readings.get_or_insert(station, []).push(Reading { period: Period { start, end }, amount })
 }

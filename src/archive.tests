@@ -3,7 +3,7 @@ const reading_header = "station,start,end,amount\n"
 
 fn load(files: [Text]) -> Archive {
   var archive = Archive()
-  for file in files { archive.add_file(file) }
+  for file in files { archive.add_file(file, []) }
   archive
 }
 

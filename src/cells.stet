@@ -39,7 +39,7 @@ pub fn window_length(cell: Str) -> Duration {
   if duration(cell) is some(length) and length > 0s { length } else { fail Problem.window }
 }
 
-type Number = Decimal(6)
+pub type Number = Decimal(6)
 
 spec fn is_number(cell: Str) -> Bool {
   Number.read(cell) is not none or cell.to_float() is not none
@@ -66,12 +66,31 @@ fn is_marked_missing(cell: Str) -> Bool {
   cell.is_empty() or cell.equals_no_case_ascii("NA") or cell.equals_no_case_ascii("NaN")
 }
 
+// A number that the user's files have in place of a missing amount, such as 9999 or -999.
+pub type Code = Number
+
+// Says that the cell's value, once it's rounded, is one of the codes.
+spec fn is_coded(cell: Str, codes: [Code]) -> Bool {
+  any code in codes { number(cell) == code }
+}
+
 // Returns none if the observation is missing.
-pub fn amount(cell: Str) -> Amount? {
+pub fn amount(cell: Str, codes: [Code]) -> Amount? {
   claim (succeeds and result is none)
-    == ["", "na", "nan"].any(mark => cell.equals_no_case_ascii(mark))
+    == (["", "na", "nan"].any(mark => cell.equals_no_case_ascii(mark)) or is_coded(cell, codes))
   claim if Number.read(cell) is some(exact) {
-    if exact >= 0 { succeeds and result?.units == exact.units } else { fails }
+    if codes.has(exact) {
+      succeeds and result is none
+    } else if exact >= 0 {
+      succeeds and result?.units == exact.units
+    } else {
+      fails
+    }
+  }
+
+  // A code is never taken for a measurement, and so for rain.
+  claim if succeeds and result is some(measured) {
+    every code in codes { code.units != measured.units }
   }
 
   // Nothing but a number is ever taken for a measurement, and so for dry weather.
@@ -79,6 +98,7 @@ pub fn amount(cell: Str) -> Amount? {
 
   if is_marked_missing(cell) { return none }
   value = number(cell) else fail Problem.amount
+  if codes.has(value) { return none }
   if value < 0 { fail Problem.amount }
   Amount.units(value.units)
 }

@@ -41,16 +41,25 @@ test "a probability is from 0 to 1" {
 }
 
 test "a missing amount isn't zero" {
-  expect amount(each("", "NA", "na", "NaN")) is none
-  expect amount("0") == 0
-  expect amount(each("0.8", "0.7999999999999999")) == 0.8
+  expect amount(each("", "NA", "na", "NaN"), []) is none
+  expect amount("0", []) == 0
+  expect amount(each("0.8", "0.7999999999999999"), []) == 0.8
 }
 
-test "a code in place of an amount is refused" {
-  expect amount(each("-999", "-0.1", "T", "M", "-", "inf", "1e99", "0,2")) fails :amount
+test "a code that wasn't named is refused" {
+  expect amount(each("-999", "-0.1", "T", "M", "-", "inf", "1e99", "0,2"), []) fails :amount
+}
+
+test "a named code matches by value, once the amount is rounded" {
+  codes: List<Code> = [9999, -999, 9999]
+  expect amount(each("9999", "9999.0", "9.999e3", "+09999", "9998.9999996"), codes) is none
+  expect amount(each("-999", "-999.00", "-999.0000004", "", "NA", "NaN"), codes) is none
+  expect amount("9998.999999", codes) == 9998.999999
+  expect amount("999", codes) == 999
+  expect amount(each("-9999", "-999.000001", "T", "9999mm"), codes) fails :amount
 }
 
 test "any amount or probability reads back as it's printed" (rain: Amount, chance: Probability) {
-  expect amount("{rain}") == rain
+  expect amount("{rain}", []) == rain
   expect probability("{chance}") == chance
 }

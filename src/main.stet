@@ -3,6 +3,7 @@ import cli
 import io
 import system
 import ./archive { Archive, BadInput, rows_below_header }
+import ./cells { Code }
 import ./gauge { Amount, Rainfall }
 import ./report
 import ./verify
@@ -14,9 +15,12 @@ import ./verify
 data Options {
   files: Files,
   threshold: Threshold,  // the least total that counts as rain, in the readings' unit
+  missing: List<Code>,   // an amount that stands for a missing reading, such as 9999 or -999
 }
 
-Options is cli.Cli { files as "FILE", threshold as "-t --threshold AMOUNT" }
+Options is cli.Cli {
+  files as "FILE", threshold as "-t --threshold AMOUNT", missing as "--missing CODE"
+}
 
 type Files = List<cli.File> where it.size > 0
 type Threshold = Rainfall where it >= 0.000001  // At 0, every window would be wet.
@@ -28,14 +32,14 @@ spec fn rows_read() -> Int {
   io.read_text.calls.sum(call => rows_below_header(call.result else ""))
 }
 
-fn load(files: [cli.File]) -> Archive {
+fn load(files: [cli.File], codes: [Code]) -> Archive {
   // Each file is read in turn, and one that can't be read or understood stops the run.
   claim before io.read_text(path, _) {
     files.get(io.read_text.calls.size) is some(file) and path == file.path()
   }
 
-  claim before Archive.add_file(_, text) {
-    last io.read_text returned contents and contents == text
+  claim before Archive.add_file(_, text, missing) {
+    missing == codes and last io.read_text returned contents and contents == text
   }
 
   claim if succeeds { io.read_text never failed and Archive.add_file never failed }
@@ -48,7 +52,7 @@ fn load(files: [cli.File]) -> Archive {
     invariant io.read_text.calls.size == at and archive.row_count() == rows_read()
 
     text = io.read_text(file.path()) catch e { fail Failure.unreadable("{e.unquoted()}") }
-    archive.add_file(text) catch BadInput { line, message } {
+    archive.add_file(text, codes) catch BadInput { line, message } {
       fail Failure.bad_input("{file.text()}:{line}: {message}")
     }
   }
@@ -79,14 +83,14 @@ fn print_report(archive: Archive, threshold: Amount) {
 }
 
 fn main() -> u8 {
-  // Apart from its help, it prints just one report, for the files and the threshold that were
-  // given.
+  // Apart from its help, it prints just one report, for the files, the codes and the threshold that
+  // were given.
   claim never uses Stdout except [print_report, cli.read, cli.report]
   claim print_report.calls.size <= 1
   claim before print_report(archive, threshold) {
     any cli.read<Options>(_, _, _, _, _) returned options {
-      threshold == options.threshold and any load(files) returned loaded {
-        identical(files, options.files) and identical(loaded, archive)
+      threshold == options.threshold and any load(files, codes) returned loaded {
+        identical(files, options.files) and codes == options.missing and identical(loaded, archive)
       }
     }
   }
@@ -94,7 +98,7 @@ fn main() -> u8 {
   claim if result == 0 { print_report returned _ or cli.read<Options> failed _ }
 
   options = cli.read<Options>("brier") catch e { return cli.report(e) }
-  archive = load(options.files) catch failure {
+  archive = load(options.files, options.missing) catch failure {
     return match failure {
       :bad_input(message) => stop(1, message)
       :unreadable(message) => stop(2, message)

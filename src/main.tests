@@ -118,11 +118,23 @@ test "a reader that goes away ends the tool with 141" with scenarios {
   })
 }
 
-// Runs the command on these rows, where 0.2 counts as rain, and checks its whole report.
-fn expect_report(forecasts: [Str], readings: [Str], summary: Str, sections: Str) {
+fn with_rows(forecasts: [Str], readings: [Str], scene: fn()) {
   scenarios.run(main, autostart: false, () => {
     write_file("forecasts.csv", "station,issued,lead,window,probability\n{forecasts.join("\n")}\n")
     write_file("readings.csv", "station,start,end,amount\n{readings.join("\n")}\n")
+    scene()
+  })
+}
+
+// Runs the command on these rows, where 0.2 counts as rain, and checks its whole report.
+fn expect_report(
+  forecasts: [Str],
+  readings: [Str],
+  summary: Str,
+  sections: Str,
+  options: Str = "",
+) {
+  with_rows(forecasts, readings, () => {
     stdout = """
       Rain is a total of 0.2 or more in a forecast's window.
 
@@ -134,7 +146,8 @@ fn expect_report(forecasts: [Str], readings: [Str], summary: Str, sections: Str)
       {sections}
 
       """
-    expect run_command("--threshold 0.2 forecasts.csv readings.csv") == CommandResult { stdout }
+    expect run_command("--threshold 0.2 {options} forecasts.csv readings.csv")
+      == CommandResult { stdout }
   })
 }
 
@@ -394,6 +407,79 @@ test "only a dry window is contradicted, and only by rain that's wholly inside i
   expect_report(forecasts, readings, summary, section)
 }
 
+test "every code that's named is missing, and one that isn't may stop the run" with scenarios {
+  forecasts = [
+    daytime_forecast("Kew", "0.8"),
+    daytime_forecast("Lille", "0.8"),
+    daytime_forecast("Oban", "0.8"),
+    daytime_forecast("Wick", "0.2"),
+  ]
+  readings = [
+    reading("Kew", 6, 12, "0"),
+    reading("Kew", 12, 18, "9999.0"),
+    reading("Lille", 6, 18, "-999"),
+    reading("Oban", 6, 18, "99.99"),
+    reading("Wick", 6, 18, "0"),
+    reading("Wick", 7, 8, "9999"),
+  ]
+  summary = """
+    Lead  Scored  Excluded   Brier  Reliability  Resolution  Uncertainty
+      0h       2         2  0.0400       0.0400      0.2500       0.2500
+    """
+  section = """
+    Lead 0h (windows of 12h)
+    Probability  Scored  Rained  Frequency
+           0.20       1       0     0.0000
+           0.80       1       1     1.0000
+    Excluded 2 (missing): a reading in the window is marked as missing
+    """
+  if each(true, false) {
+    expect_report(forecasts, readings, summary, section, "--missing 9999 --missing -999")
+  } else {
+    with_rows(forecasts, readings, () => {
+      expect run_command("--threshold 0.2 --missing 9999 forecasts.csv readings.csv") == stopped(
+        1,
+        `readings.csv:4: amount is "-999": expected an amount of 0 or more, or an empty cell or NA if it's missing`,
+      )
+    })
+  }
+}
+
+test "a code applies to no other column, and not to a window's total" with scenarios {
+  forecasts = ["12,2026-03-01T06:00Z,12,12,0.8", "Kew,2026-03-01T06:00Z,12,12,0.2"]
+  readings = [
+    "12,2026-03-01T18:00Z,2026-03-02T00:00Z,6",
+    "12,2026-03-02T00:00Z,2026-03-02T06:00Z,6",
+    "Kew,2026-03-01T18:00Z,2026-03-02T06:00Z,12",
+  ]
+  summary = """
+    Lead  Scored  Excluded   Brier  Reliability  Resolution  Uncertainty
+     12h       1         1  0.0400       0.0400      0.0000       0.0000
+    """
+  section = """
+    Lead 12h (windows of 12h)
+    Probability  Scored  Rained  Frequency
+           0.80       1       1     1.0000
+    Excluded 1 (missing): a reading in the window is marked as missing
+    """
+  expect_report(
+    forecasts,
+    readings,
+    summary,
+    section,
+    each("--missing 12", "--missing 12 --missing 0.8"),
+  )
+}
+
+test "a code has to be a number with at most six places, and the help has it" with scenarios {
+  with_rows([daytime_forecast("Kew", "0.8")], [reading("Kew", 6, 18, "0")], () => {
+    code = each("none", "NA", "nan", "inf", "0.0000001", "-1e-7", "9999,-999")
+    expect run_command("--threshold 0.2 --missing {code} forecasts.csv readings.csv")
+      == stopped(2, "--missing has to be a number with at most 6 decimal places (see --help)")
+    expect run_command("--help").stdout.contains("--missing CODE")
+  })
+}
+
 // A small world, in which forecasts and readings often meet. Each type has few values.
 type Station = ayr | kew
 type Hour = Int where 0 <= it <= 2
@@ -417,11 +503,11 @@ fn forecast_file(forecasts: [Forecast]) -> Text {
       .join("")
 }
 
-fn reading_file(readings: [Observation]) -> Text {
+fn reading_file(readings: [Observation], if_missing: Str = "NA") -> Text {
   "station,start,end,amount\n"
     + readings
       .map(each => {
-        amount = if each.rain is some(rain) { "{rain}" } else { "NA" }
+        amount = if each.rain is some(rain) { "{rain}" } else { "{if_missing}" }
         "{each.station.name},{timestamp(each.start)},{timestamp(each.start + each.length)},{amount}\n"
       })
       .join("")
@@ -576,9 +662,8 @@ fn fits(line: Str, model: Str) -> Bool {
   words.size == choices.size and every at in 0..words.size { choices[at].split('|').has(words[at]) }
 }
 
-test "what main prints matches a plain model" (drawn: Forecasts, readings: Observations)
-    with scenarios {
-  // A repeated forecast stops the run, so keep only the first.
+// A repeated forecast stops the run, so this keeps only the first.
+fn without_repeats(drawn: [Forecast]) -> List<Forecast> {
   var forecasts = List<Forecast>()
   for each in drawn {
     if not forecasts.any(kept => Forecast { ..kept, quarters: each.quarters } == each) {
@@ -586,6 +671,12 @@ test "what main prints matches a plain model" (drawn: Forecasts, readings: Obser
     }
   }
 
+  forecasts
+}
+
+test "what main prints matches a plain model" (drawn: Forecasts, readings: Observations)
+    with scenarios {
+  forecasts = without_repeats(drawn)
   half = readings.size / 2
   scenarios.run(main, autostart: false, () => {
     write_file("early.csv", reading_file(readings[..half]))
@@ -597,5 +688,30 @@ test "what main prints matches a plain model" (drawn: Forecasts, readings: Obser
     expected = model_findings(forecasts, readings)
     expect found.size == expected.size
     for at, line in found { expect fits(line, expected[at]) }
+  })
+}
+
+test "named codes give just the report that NA would" (
+  drawn: Forecasts,
+  readings: Observations,
+  first: AnyNumber,
+  second: AnyNumber,
+) with scenarios {
+  // A code may be a measured amount too, and then that reading is missing.
+  marked = readings.map(each => {
+    is_code = each.rain is some(rain) and [first, second].has(AnyNumber(rain))
+    Observation { ..each, rain: if is_code { none } else { each.rain } }
+  })
+
+  half = readings.size / 2
+  scenarios.run(main, autostart: false, () => {
+    write_file("forecasts.csv", forecast_file(without_repeats(drawn)))
+    write_file("marked.csv", reading_file(marked))
+    write_file("early.csv", reading_file(readings[..half], "{first}"))
+    write_file("late.csv", reading_file(readings[half..], "{second}00"))
+    codes = "--missing {first} --missing={second} --missing {first}"
+    ran = run_command("-t 2 early.csv {codes} forecasts.csv late.csv")
+    expect (ran.exit_code, ran.stderr) == (0, "")
+    expect ran == run_command("-t 2 forecasts.csv marked.csv")
   })
 }
