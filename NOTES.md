@@ -45,4 +45,5 @@ None.
 - The threshold has to be above 0, with at most six decimal places.
 - A code for `--missing` may be 0, and repeating one is harmless. One that isn't a number with at most
   six decimal places, such as `T` or `NA`, is a wrong option. Zeros at its end don't count as places.
+- A code may be too large to be an amount, as `1e20` is. A cell then has to equal it exactly.
 - A day in `lead` or `window` is always 24 hours, even across a clock change.

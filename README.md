@@ -131,7 +131,8 @@ The proofs start at the values that cells are read as, and stop at the parts of 
 
 - That good files are accepted, which kind a header makes a file, which cell is taken for each column,
   and that a refusal points to the right line and has the right exit code.
-- Reading times and lengths of time, and reading a number that's larger or has more places.
+- Reading times, lengths of time and the codes on the command line, and reading a number that's larger
+  or has more places.
 - That a whole report with named codes is the one that `NA` would give. Each cell is proved to be
   stored as `NA` would be.
 - That nothing changes a forecast or a reading between its row and the end of loading. Only their

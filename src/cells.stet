@@ -1,4 +1,5 @@
 // Reads the values in a file's cells. A cell that can't be read fails with what was expected.
+import decimal { Unbounded }
 import time
 import zone
 import ./gauge { Amount }
@@ -39,7 +40,7 @@ pub fn window_length(cell: Str) -> Duration {
   if duration(cell) is some(length) and length > 0s { length } else { fail Problem.window }
 }
 
-pub type Number = Decimal(6)
+type Number = Decimal(6)
 
 spec fn is_number(cell: Str) -> Bool {
   Number.read(cell) is not none or cell.to_float() is not none
@@ -67,11 +68,37 @@ fn is_marked_missing(cell: Str) -> Bool {
 }
 
 // A number that the user's files have in place of a missing amount, such as 9999 or -999.
-pub type Code = Number
+// One such as 1e20 is too large to be an amount, but is a code all the same.
+pub type Code = usual(Number) | huge(Unbounded)
+
+pub Code is Shown {
+  fn text(self) -> Text {
+    match self {
+      :usual(value) => "{value}"
+      :huge(value) => "{value}"
+    }
+  }
+}
+
+pub Code is FromText {
+  misfit = "has to be a number with at most 6 decimal places"
+
+  fn read(text: Str) -> Code? {
+    value = try Unbounded.read(text)
+    if value.to<Number>() is some(usual) { return :usual(usual) }
+    (_, places) = value.size()
+    if places <= Number.places { :huge(value) } else { none }
+  }
+}
 
 // Says that the cell's value, once it's rounded, is one of the codes.
 spec fn is_coded(cell: Str, codes: [Code]) -> Bool {
-  any code in codes { number(cell) == code }
+  any code in codes {
+    match code {
+      :usual(value) => number(cell) == value
+      :huge(value) => Unbounded.read(cell) == value
+    }
+  }
 }
 
 // Returns none if the observation is missing.
@@ -79,7 +106,7 @@ pub fn amount(cell: Str, codes: [Code]) -> Amount? {
   claim (succeeds and result is none)
     == (["", "na", "nan"].any(mark => cell.equals_no_case_ascii(mark)) or is_coded(cell, codes))
   claim if Number.read(cell) is some(exact) {
-    if codes.has(exact) {
+    if codes.has(:usual(exact)) or is_coded(cell, codes) {
       succeeds and result is none
     } else if exact >= 0 {
       succeeds and result?.units == exact.units
@@ -90,15 +117,16 @@ pub fn amount(cell: Str, codes: [Code]) -> Amount? {
 
   // A code is never taken for a measurement, and so for rain.
   claim if succeeds and result is some(measured) {
-    every code in codes { code.units != measured.units }
+    not codes.has(:usual(Number.units(measured.units)))
   }
 
   // Nothing but a number is ever taken for a measurement, and so for dry weather.
   claim if succeeds and result is not none { is_number(cell) }
 
   if is_marked_missing(cell) { return none }
+  if codes.any(code => code is :huge(huge) and Unbounded.read(cell) == huge) { return none }
   value = number(cell) else fail Problem.amount
-  if codes.has(value) { return none }
+  if codes.has(:usual(value)) { return none }
   if value < 0 { fail Problem.amount }
   Amount.units(value.units)
 }

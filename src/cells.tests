@@ -50,13 +50,26 @@ test "a code that wasn't named is refused" {
   expect amount(each("-999", "-0.1", "T", "M", "-", "inf", "1e99", "0,2"), []) fails :amount
 }
 
+fn named(words: [Str]) -> List<Code> {
+  words.map(word => Code.read(word) else panic("it's a code"))
+}
+
 test "a named code matches by value, once the amount is rounded" {
-  codes: List<Code> = [9999, -999, 9999]
+  codes = named([each("9999", "9.999e3", "9999.0000000", "9999e0000"), "-999", "9999"])
   expect amount(each("9999", "9999.0", "9.999e3", "+09999", "9998.9999996"), codes) is none
   expect amount(each("-999", "-999.00", "-999.0000004", "", "NA", "NaN"), codes) is none
   expect amount("9998.999999", codes) == 9998.999999
   expect amount("999", codes) == 999
   expect amount(each("-9999", "-999.000001", "T", "9999mm"), codes) fails :amount
+}
+
+test "a code may be too large to be an amount" {
+  codes = named(["1e20", "-9.99e33", "9999999999999.5"])
+  expect amount(each("1.0E+20", "100000000000000000000.0", "-999e31", "9999999999999.50"), codes)
+    is none
+  expect amount(each("-1e20", "100000000000000000001", "9999999999999"), codes) fails :amount
+  expect amount("0.8", codes) == 0.8
+  expect Code.read("9999999999999.0000001") is none
 }
 
 test "any amount or probability reads back as it's printed" (rain: Amount, chance: Probability) {

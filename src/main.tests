@@ -471,6 +471,14 @@ test "a code applies to no other column, and not to a window's total" with scena
   )
 }
 
+test "a code that's too large to be an amount is missing too" with scenarios {
+  with_rows([daytime_forecast("Kew", "0.8")], [reading("Kew", 6, 18, "9.96921E+36")], () => {
+    ran = run_command("--threshold 0.2 --missing 9.96921e36 forecasts.csv readings.csv")
+    expect (ran.exit_code, ran.stderr) == (0, "")
+    expect ran.stdout.contains("Excluded 1 (missing)")
+  })
+}
+
 test "a code has to be a number with at most six places, and the help has it" with scenarios {
   with_rows([daytime_forecast("Kew", "0.8")], [reading("Kew", 6, 18, "0")], () => {
     code = each("none", "NA", "nan", "inf", "0.0000001", "-1e-7", "9999,-999")
