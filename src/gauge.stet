@@ -117,7 +117,6 @@ fn Gauge.most_inside(self, window: Period) -> i128 {
   var most_from = List.filled(readings.size + 1, i128(0))
   proof most_of_none_is_zero(window)
   for at, reading in reverse readings {
-    invariant most_from.size == readings.size + 1
     invariant every from in at..=readings.size {
       is_most_inside(most_from[from], readings[from..], window)
     }

@@ -180,10 +180,6 @@ proof fn outside_adds_nothing(inside: [Reading], readings: [Reading], window: Pe
 
   require is_most_inside(most, inside, window)
   claim is_most_inside(most, readings, window)
-
-  prove every chosen: Choice {
-    lie_apart(chosen, readings, window) == lie_apart(chosen, inside, window)
-  }
 }
 
 proof fn run_lies_apart(
