@@ -76,7 +76,8 @@ and a last amount of `0.8` that has become `0.` is read as 0. Check that your fi
 
 Everything is held in memory. Eight million forecasts and 2.6 million readings took about 11 seconds
 and 1.4 GB. Each different window is added up once, so many long ones take longer: a season of 24-hour
-windows that start every five minutes, with a reading every minute, takes a second for each station.
+windows that start every five minutes, with a reading every minute, takes a second or two for each
+station.
 
 ## What's proved
 
