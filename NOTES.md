@@ -8,7 +8,8 @@ None.
    and no overhang. If they do, and they agree on whether it rained, it is scored.
 2. A missing observation never passes for dry weather, and no rain is counted twice.
 3. Every forecast is counted once, under its own lead time: either scored, or excluded and tallied.
-4. The reliability table shows how often each stated probability was scored, and how often it rained.
+4. The reliability table shows how often each stated probability was scored, or with `--bins` each
+   bin, and how often it rained.
 5. The Brier score is the mean squared gap between probability and outcome.
 6. Reliability minus resolution plus uncertainty matches the score, apart from rounding.
 7. Input that can't be understood stops the run and is pointed out. It's never skipped or guessed at.
@@ -16,6 +17,10 @@ None.
 9. No window is scored dry when readings inside it, with no time counted twice, measured enough to
    count as rain.
 10. A file with named codes gives just the report that it would give with `NA` in their place.
+11. Every scored forecast is counted in exactly one bin, the one whose edges hold its probability.
+12. Bins never change the Brier score, uncertainty or an exclusion, and rule 6 holds with them too.
+13. With `--min-count K`, no bin has fewer than K scored forecasts, unless it's its lead time's only
+    bin.
 
 ## Other rules that a user would notice
 - A total that equals the threshold is rain, as in "0.2 mm or more".
@@ -38,10 +43,17 @@ None.
   missing. So a period that's listed both as 0 and as `NA` is dry.
 - Readings inside a window can only turn it from dry to a conflict. A wet total stands though a longer
   one is 0, and a window that no run fits keeps its reason, however much rain is inside it.
-- The reliability table has a row for each distinct probability, with no wider bins.
-- Scores and frequencies are rounded to four places, and a half upward. The three parts are worked
-  out to a trillionth first, so one that's exactly halfway, or that close to it, may go either way.
-- A lead time with nothing to score shows `-` for its scores, and the run still succeeds.
+- Without `--bins`, the reliability table has a row for each distinct probability.
+- A table's probabilities or edges all have the fewest places that round none of them, and at least
+  two. Only the edges that are left after joining count.
+- Scores, means and frequencies are rounded to four places, and a half upward. The three parts and
+  the two shares of resolution are worked out to a trillionth first, so one that's exactly halfway, or
+  that close to it, may go either way. One that rounds to 0.0000 has no minus sign.
+- Resolution's shares are added before they're rounded, so as printed they may miss it by 0.0001.
+- A lead time with nothing to score shows `-` for its scores and has no table, even with `--bins`. The
+  run still succeeds.
+- The N of `--bins` and the K of `--min-count` are written in digits alone, so `10.0` is a wrong
+  option. K has no upper limit. Edges have no spaces, and zeros at an edge's end don't count as places.
 - The threshold has to be above 0, with at most six decimal places.
 - A code for `--missing` may be 0, and repeating one is harmless. One that isn't a number with at most
   six decimal places, such as `T` or `NA`, is a wrong option. Zeros at its end don't count as places.
