@@ -33,7 +33,7 @@ pub spec fn is_in_order(rows: [Row]) -> Bool {
   }
 }
 
-// Has a row for each stated probability, lowest first. Wider bins would break the decomposition.
+// Has a row for each stated probability, lowest first.
 pub fn reliability_table(pairs: [Pair]) -> List<Row> {
   claim is_in_order(result)
   claim every row in result { is_count(row, pairs) }
@@ -64,17 +64,57 @@ pub fn reliability_table(pairs: [Pair]) -> List<Row> {
 
 pub type Score = Decimal(4)
 
-pub data Scores { brier: Score, reliability: Score, resolution: Score, uncertainty: Score }
+pub data Scores {
+  brier: Score,
+  reliability: Score,
+  resolution: Score,
+  uncertainty: Score,
+  // The two shares of resolution. The second is 0 if no group has two different probabilities.
+  between_groups: Score,
+  within_groups: Score,
+}
 
 // The sums are whole numbers, so they don't depend on the order of the input. Probabilities are in
 // millionths, and so their squares are in trillionths.
 const certain = 1_000_000
 const trillionths_per_score_unit = 100_000_000
 
-// The sum of the squared gaps between probability and outcome.
-fn Row.squared_error(self) -> i128 {
+// Forecasts that are compared with one frequency of rain: those of a row, or of several rows.
+pub data Group {
+  forecasts: Int = 0,
+  wet: Int = 0,
+  stated: Int = 0,          // the sum of the probabilities
+  squared_error: i128 = 0,  // the sum of the squared gaps between probability and outcome
+} where 0 <= wet <= forecasts
+
+// Says that the group has just these rows' forecasts.
+pub spec fn is_group_of(group: Group, rows: [Row]) -> Bool {
+  group.forecasts == rows.sum(row => row.forecasts)
+    and group.wet == rows.sum(row => row.wet)
+    and group.stated == rows.sum(row => row.forecasts * row.probability.units)
+    and group.squared_error == rows.sum(row_gaps)
+}
+
+pub fn Row.group(self) -> Group {
+  claim is_group_of(result, [self])
+
   stated: i128 = @probability.units
-  @wet * (certain - stated) * (certain - stated) + (@forecasts - @wet) * stated * stated
+  Group {
+    forecasts: @forecasts,
+    wet: @wet,
+    stated: @forecasts * @probability.units,
+    squared_error: @wet * (certain - stated) * (certain - stated)
+      + (@forecasts - @wet) * stated * stated,
+  }
+}
+
+pub fn Group.plus(self, other: Group) -> Group {
+  Group {
+    forecasts: @forecasts + other.forecasts,
+    wet: @wet + other.wet,
+    stated: @stated + other.stated,
+    squared_error: @squared_error + other.squared_error,
+  }
 }
 
 // Returns `count * (total / count)²`, which is what `count` values would add up to if each were
@@ -85,9 +125,9 @@ fn squares_of_mean(total: i128, count: Int) -> i128 {
   total * total / count
 }
 
-// The squared gap between the stated probability and how often it rained, once for each forecast.
-fn Row.miscalibration(self) -> i128 {
-  squares_of_mean(i128(@forecasts) * @probability.units - i128(@wet) * certain, @forecasts)
+// The squared gap between the mean probability and how often it rained, once for each forecast.
+fn Group.miscalibration(self) -> i128 {
+  squares_of_mean(@stated - i128(@wet) * certain, @forecasts)
 }
 
 // Rounds the mean of some trillionths to the nearest Score, and a half upward.
@@ -114,20 +154,30 @@ pub spec fn adds_up(scores: Scores) -> Bool {
     <= 1
 }
 
-// The textbook's formulas, for a row of n forecasts of probability p that saw rain with frequency
-// f, where b is the frequency over all the rows. Each term is in trillionths, rounded down.
+// The textbook's formulas, for a group of n forecasts of mean probability m that saw rain with
+// frequency f, where b is the frequency over all the groups. Each term is in trillionths, rounded
+// down.
 
-// n (p - f)²
-pub spec fn reliability_term(row: Row) -> Int {
-  gap = row.forecasts * row.probability.units - row.wet * 1_000_000  // n (p - f)
-  gap * gap / row.forecasts
+// n (m - f)²
+pub spec fn reliability_term(group: Group) -> Int {
+  if group.forecasts < 1 { return 0 }
+  gap = group.stated - group.wet * 1_000_000  // n (m - f)
+  gap * gap / group.forecasts
 }
 
 // n (f - b)²
-pub spec fn resolution_term(row: Row, all_forecasts: Int, all_wet: Int) -> Int {
-  if all_forecasts < 1 { return 0 }
-  gap = (row.wet * all_forecasts - all_wet * row.forecasts) * 1_000_000  // n N (f - b)
-  gap * gap / (row.forecasts * all_forecasts * all_forecasts)
+pub spec fn resolution_term(group: Group, all_forecasts: Int, all_wet: Int) -> Int {
+  if group.forecasts < 1 or all_forecasts < 1 { return 0 }
+  gap = (group.wet * all_forecasts - all_wet * group.forecasts) * 1_000_000  // n N (f - b)
+  gap * gap / (group.forecasts * all_forecasts * all_forecasts)
+}
+
+// The sum of 2 (p - m)(o - f) - (p - m)² over the forecasts, where p is the probability and o the
+// outcome. That comes to n (m - f)² + n f (1 - f), less the sum of (p - o)².
+pub spec fn within_term(group: Group) -> Int {
+  spread = group.wet * 1_000_000_000_000 - group.squared_error
+  if group.forecasts < 1 { return spread }
+  spread + (group.stated * (group.stated - 2 * group.wet * 1_000_000)).floor_div(group.forecasts)
 }
 
 // N b (1 - b), for all N forecasts
@@ -141,58 +191,66 @@ pub spec fn is_near_mean(score: Score, trillionths: Int, count: Int) -> Bool {
   -50_000_001 * count <= score.units * 100_000_000 * count - trillionths <= 50_000_001 * count
 }
 
-// Says that each of the three parts follows its own formula.
-pub spec fn are_parts_of(scores: Scores, rows: [Row]) -> Bool {
-  forecasts = rows.sum(row => row.forecasts)
-  wet = rows.sum(row => row.wet)
-  resolution = rows.sum(row => resolution_term(row, forecasts, wet))
-  is_near_mean(scores.reliability, rows.sum(reliability_term), forecasts)
-    and is_near_mean(scores.resolution, resolution, forecasts)
+// Says that reliability, uncertainty and the shares of resolution each follow their own formula.
+pub spec fn are_parts_of(scores: Scores, groups: [Group]) -> Bool {
+  forecasts = groups.sum(group => group.forecasts)
+  wet = groups.sum(group => group.wet)
+  between = groups.sum(group => resolution_term(group, forecasts, wet))
+  is_near_mean(scores.reliability, groups.sum(reliability_term), forecasts)
+    and is_near_mean(scores.between_groups, between, forecasts)
+    and is_near_mean(scores.within_groups, groups.sum(within_term), forecasts)
     and is_near_mean(scores.uncertainty, uncertainty_term(forecasts, wet), forecasts)
 }
 
 // Returns none if there's nothing to score.
-pub fn decompose(rows: [Row]) -> Scores? {
-  claim (result is none) == rows.is_empty()
+pub fn decompose(groups: [Group]) -> Scores? {
+  claim (result is none) == groups.all(group => group.forecasts == 0)
   claim if result is some(scores) {
-    is_mean(scores.brier, rows.sum(row_gaps), rows.sum(row => row.forecasts))
+    is_mean(
+      scores.brier,
+      groups.sum(group => group.squared_error),
+      groups.sum(group => group.forecasts),
+    )
   }
 
   claim if result is some(scores) { adds_up(scores) }
-  claim if result is some(scores) { are_parts_of(scores, rows) }
+  claim if result is some(scores) { are_parts_of(scores, groups) }
 
-  var forecasts = 0, wet = 0
-  var squared_error: i128 = 0, miscalibration: i128 = 0, squared_frequency: i128 = 0
-  for at, row in rows {
-    invariant forecasts == rows[..at].sum(done => done.forecasts) and forecasts >= at
-    invariant wet == rows[..at].sum(done => done.wet) and 0 <= wet <= forecasts
-    invariant miscalibration == rows[..at].sum(reliability_term)
+  var all = Group {}, miscalibration: i128 = 0, squared_frequency: i128 = 0
+  for at, group in groups {
+    invariant all.forecasts == groups[..at].sum(done => done.forecasts)
+    invariant all.wet == groups[..at].sum(done => done.wet)
+    invariant all.squared_error == groups[..at].sum(done => done.squared_error)
+    invariant miscalibration == groups[..at].sum(reliability_term)
 
     // Resolution's lemma starts from this sum.
-    invariant squared_frequency == rows[..at].sum(frequency_term)
+    invariant squared_frequency == groups[..at].sum(frequency_term)
 
-    // This holds exactly, since a row's miscalibration and squared frequency lose the same
-    // fraction.
-    invariant squared_error == miscalibration - squared_frequency + wet * certain * certain
-
-    forecasts += row.forecasts
-    wet += row.wet
-    squared_error += row.squared_error()
-    miscalibration += row.miscalibration()
-    squared_frequency += squares_of_mean(i128(row.wet) * certain, row.forecasts)
+    all = all.plus(group)
+    if group.forecasts == 0 { continue }
+    miscalibration += group.miscalibration()
+    squared_frequency += squares_of_mean(i128(group.wet) * certain, group.forecasts)
   }
 
-  if forecasts == 0 { return none }
+  if all.forecasts == 0 { return none }
 
-  // Resolution is the variance of the rows' rain frequencies, and uncertainty that of the outcomes.
-  // Each is a mean square less the square of the same mean, the overall frequency of rain.
-  squared_base_rate = squares_of_mean(i128(wet) * certain, forecasts)
-  proof resolution_is_a_variance(rows, forecasts, wet, squared_base_rate)
-  proof uncertainty_is_a_variance(forecasts, wet, squared_base_rate)
+  // Resolution between groups is the variance of their rain frequencies, and uncertainty that of
+  // the outcomes. Each is a mean square less the square of the same mean, the overall frequency.
+  squared_outcomes = i128(all.wet) * certain * certain
+  squared_base_rate = squares_of_mean(i128(all.wet) * certain, all.forecasts)
+  between = squared_frequency - squared_base_rate
+
+  // Resolution within groups is how much the error would grow if each forecast had stated its
+  // group's mean probability.
+  within = miscalibration - squared_frequency + squared_outcomes - all.squared_error
+  proof resolution_is_a_variance(groups, all.forecasts, all.wet, squared_base_rate)
+  proof uncertainty_is_a_variance(all.forecasts, all.wet, squared_base_rate)
   Scores {
-    brier: mean(squared_error, forecasts),
-    reliability: mean(miscalibration, forecasts),
-    resolution: mean(squared_frequency - squared_base_rate, forecasts),
-    uncertainty: mean(i128(wet) * certain * certain - squared_base_rate, forecasts),
+    brier: mean(all.squared_error, all.forecasts),
+    reliability: mean(miscalibration, all.forecasts),
+    resolution: mean(between + within, all.forecasts),
+    uncertainty: mean(squared_outcomes - squared_base_rate, all.forecasts),
+    between_groups: mean(between, all.forecasts),
+    within_groups: mean(within, all.forecasts),
   }
 }

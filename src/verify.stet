@@ -157,7 +157,8 @@ pub spec fn are_scores_of(found: Scores?, rows: [Row], cases: [Case]) -> Bool {
   parts = found else return cases.all(case => case.outcome is :excluded(_))
   scored = cases.count(case => case.outcome is :wet | :dry)
   scores.is_mean(parts.brier, cases.sum(case_gap), scored)
-    and scores.are_parts_of(parts, rows)
+    and scores.are_parts_of(parts, rows.map(row => row.group()))
+    and parts.resolution == parts.between_groups
     and scores.adds_up(parts)
 }
 
@@ -193,7 +194,7 @@ fn score_lead(lead: Duration, cases: [Case]) -> LeadResult {
   LeadResult {
     lead,
     window_lengths: window_lengths(cases),
-    scores: scores.decompose(rows),
+    scores: scores.decompose(rows.map(row => row.group())),
     rows,
     exclusions: exclusions(cases),
   }

@@ -1,10 +1,11 @@
 // The lemmas behind the three parts. The code takes each variance as a mean square less a squared
-// mean, and these show that it's the textbook's, to within a trillionth for each row.
+// mean, and these show that it's the textbook's, to within a trillionth for each group.
 part of scores
 
 // n f², in trillionths and rounded down.
-spec fn frequency_term(row: Row) -> Int {
-  (row.wet * 1_000_000) * (row.wet * 1_000_000) / row.forecasts
+spec fn frequency_term(group: Group) -> Int {
+  if group.forecasts < 1 { return 0 }
+  (group.wet * 1_000_000) * (group.wet * 1_000_000) / group.forecasts
 }
 
 // N² (n b² - 2 n f b), in trillionths. It's what N² n (f - b)² has besides N² n f².
@@ -12,37 +13,43 @@ spec fn cross_terms(forecasts: Int, wet: Int, all_forecasts: Int, all_wet: Int) 
   (forecasts * all_wet * all_wet - 2 * wet * all_wet * all_forecasts) * 1_000_000_000_000
 }
 
-proof fn row_expands(row: Row, forecasts: Int, wet: Int) {
+proof fn group_expands(group: Group, forecasts: Int, wet: Int) {
   require forecasts >= 1
 
   spec square = forecasts * forecasts
-  spec lost = square * (resolution_term(row, forecasts, wet) - frequency_term(row))
-    - cross_terms(row.forecasts, row.wet, forecasts, wet)
+  spec lost = square * (resolution_term(group, forecasts, wet) - frequency_term(group))
+    - cross_terms(group.forecasts, group.wet, forecasts, wet)
   claim -square <= lost <= square
 
-  n = row.forecasts
-  term = resolution_term(row, forecasts, wet)
-  gap = (row.wet * forecasts - wet * n) * 1_000_000
-  rain = (row.wet * 1_000_000) * (row.wet * 1_000_000)
+  n = group.forecasts
+  term = resolution_term(group, forecasts, wet)
+  gap = (group.wet * forecasts - wet * n) * 1_000_000
+  rain = (group.wet * 1_000_000) * (group.wet * 1_000_000)
 
   // Expands (f - b)². The rest bounds what the two divisions drop.
-  prove gap * gap == square * rain + n * cross_terms(n, row.wet, forecasts, wet)
+  prove gap * gap == square * rain + n * cross_terms(n, group.wet, forecasts, wet)
   prove n * square * term <= gap * gap < n * square * (term + 1)
-  prove n * frequency_term(row) <= rain < n * (frequency_term(row) + 1)
+  prove n * frequency_term(group) <= rain < n * (frequency_term(group) + 1)
 }
 
-proof fn rows_expand(rows: [Row], forecasts: Int, wet: Int) {
+proof fn groups_expand(groups: [Group], forecasts: Int, wet: Int) {
   require forecasts >= 1
 
   spec square = forecasts * forecasts
   spec lost = square * (
-    rows.sum(row => resolution_term(row, forecasts, wet)) - rows.sum(frequency_term)
-  ) - cross_terms(rows.sum(row => row.forecasts), rows.sum(row => row.wet), forecasts, wet)
-  claim -square * rows.size <= lost <= square * rows.size
+    groups.sum(group => resolution_term(group, forecasts, wet)) - groups.sum(frequency_term)
+  )
+    - cross_terms(
+      groups.sum(group => group.forecasts),
+      groups.sum(group => group.wet),
+      forecasts,
+      wet,
+    )
+  claim -square * groups.size <= lost <= square * groups.size
 
-  if rows.last() is some(last) {
-    rows_expand(rows[..rows.size - 1], forecasts, wet)
-    row_expands(last, forecasts, wet)
+  if groups.last() is some(last) {
+    groups_expand(groups[..groups.size - 1], forecasts, wet)
+    group_expands(last, forecasts, wet)
   }
 }
 
@@ -51,19 +58,24 @@ spec fn is_squared_base_rate(squared: Int, forecasts: Int, wet: Int) -> Bool {
   forecasts * squared <= wet * wet * 1_000_000_000_000 < forecasts * (squared + 1)
 }
 
-proof fn resolution_is_a_variance(rows: [Row], forecasts: Int, wet: Int, squared_base_rate: Int) {
-  require forecasts == rows.sum(row => row.forecasts), wet == rows.sum(row => row.wet)
+proof fn resolution_is_a_variance(
+  groups: [Group],
+  forecasts: Int,
+  wet: Int,
+  squared_base_rate: Int,
+) {
+  require forecasts == groups.sum(group => group.forecasts), wet == groups.sum(group => group.wet)
   require forecasts >= 1, is_squared_base_rate(squared_base_rate, forecasts, wet)
 
-  spec lost = rows.sum(row => resolution_term(row, forecasts, wet))
-    - (rows.sum(frequency_term) - squared_base_rate)
-  claim -rows.size <= lost <= rows.size
+  spec lost = groups.sum(group => resolution_term(group, forecasts, wet))
+    - (groups.sum(frequency_term) - squared_base_rate)
+  claim -groups.size <= lost <= groups.size
 
-  rows_expand(rows, forecasts, wet)
+  groups_expand(groups, forecasts, wet)
   scaled = forecasts * (lost - squared_base_rate) + wet * wet * 1_000_000_000_000
-  prove -forecasts * forecasts * rows.size
+  prove -forecasts * forecasts * groups.size
     <= forecasts * scaled
-    <= forecasts * forecasts * rows.size
+    <= forecasts * forecasts * groups.size
 }
 
 proof fn uncertainty_is_a_variance(forecasts: Int, wet: Int, squared_base_rate: Int) {
