@@ -79,7 +79,7 @@ pub spec fn are_filled_from(bins: [Bin], rows: [Row]) -> Bool {
 }
 
 // Has a bin between each edge and the next, lowest first, even if it's empty.
-pub fn fill(edges: Edges, rows: [Row]) -> List<Bin> {
+fn fill(edges: Edges, rows: [Row]) -> List<Bin> {
   claim result.size == edges.values.size - 1
   claim every at, bin in result {
     bin.from == edges.values[at] and bin.to == edges.values[at + 1]
@@ -100,3 +100,35 @@ pub fn fill(edges: Edges, rows: [Row]) -> List<Bin> {
 
   bins
 }
+
+// Makes the last bin end where `next` does, and take in its forecasts.
+fn widen_last(edit bins: List<Bin>, next: Bin) {
+  edit last = bins[bins.size - 1]
+  last = Bin { from: last.from, to: next.to, group: last.group.plus(next.group) }
+}
+
+fn ends_short(bins: [Bin], min_count: Int) -> Bool {
+  bins.last() is some(last) and last.group.forecasts < min_count
+}
+
+// Going up from 0, a short bin takes in the next. If the last is still short, it joins the one
+// before.
+fn join_thin(bins: [Bin], min_count: Int) -> List<Bin> {
+  var joined = List<Bin>()
+  for bin in bins {
+    if ends_short(joined, min_count) { widen_last(edit joined, bin) } else { joined.push(bin) }
+  }
+
+  if joined.size >= 2 and ends_short(joined, min_count) {
+    short = joined.remove(joined.size - 1)
+    widen_last(edit joined, short)
+  }
+
+  joined
+}
+
+// How the user wants probabilities to be grouped. With a `min_count` of 0, no bins are joined.
+pub data Binning { edges: Edges, min_count: Size = 0 }
+
+// The bins for one lead time's rows, lowest first.
+pub fn Binning.apply(self, rows: [Row]) -> List<Bin> { join_thin(fill(@edges, rows), @min_count) }

@@ -34,3 +34,30 @@ test "a bin includes its lower edge, and the last includes 1" {
     == [(0, 0.3, 3, 1), (0.3, 0.5, 4, 2), (0.5, 0.9, 0, 0), (0.9, 1, 24, 19)]
   expect bins.map(bin => bin.group.stated) == [599_998, 1_200_000, 0, 23_200_000]
 }
+
+// Puts these numbers of forecasts in four even bins, and returns each joined bin's end and count.
+fn join_quarters(counts: [Int; 4], min_count: Size) -> List<(Probability, Int)> {
+  var rows = List<Row>()
+  for at, count in counts {
+    if count > 0 { rows.push(row(Probability.units(at * 250_000), count, 0)) }
+  }
+
+  Binning { edges: edges("4"), min_count }.apply(rows).map(bin => (bin.to, bin.group.forecasts))
+}
+
+test "a thin bin takes in the next until it has enough, and no further" {
+  expect join_quarters([1, 1, 1, 3], 3) == [(0.75, 3), (1, 3)]
+  expect join_quarters([3, 1, 5, 3], 3) == [(0.25, 3), (0.75, 6), (1, 3)]
+  expect join_quarters([0, 1, 0, 1], 1) == [(0.5, 1), (1, 1)]
+}
+
+test "a last bin that's still short joins the one before, if there is one" {
+  expect join_quarters([3, 3, 1, 1], 3) == [(0.25, 3), (1, 5)]
+  expect join_quarters([1, 1, 0, 0], 1) == [(0.25, 1), (1, 1)]
+  expect join_quarters([1, 0, 1, 0], 3) == [(1, 2)]
+  expect join_quarters([0, 0, 0, 0], 1) == [(1, 0)]
+}
+
+test "with no least count, even empty bins stay apart" {
+  expect join_quarters([0, 1, 0, 0], 0) == [(0.25, 0), (0.5, 1), (0.75, 0), (1, 0)]
+}
