@@ -41,6 +41,40 @@ there: a total of 0 for 06:00 to 18:00 is still dry beside a 5 for 17:00 to 19:0
 The exit code is 1 for bad data, 2 for a wrong option or an unreadable file, and 3 if the report
 couldn't be written.
 
+## Bins
+
+The reliability table has a row for each stated probability. If yours have many places, each row holds
+only a forecast or two, and reliability and resolution then measure noise. `--bins` groups them.
+
+- `--bins 10` makes ten even bins, and any whole number from 1 to 100 will do. The edges are rounded
+  to six places.
+- `--bins 0,0.05,0.3,1` gives the edges themselves. They start at 0, rise strictly, end at 1, and have
+  at most six decimal places.
+
+A bin includes its From but not its To, and the last also includes 1. A probability is placed after
+it's rounded to six places. Each lead time's table then looks like this, where Mean is the bin's mean
+probability:
+
+    From    To  Scored    Mean  Rained  Frequency
+    0.00  0.05       0       -       0          -
+    0.05  0.30       2  0.1500       0     0.0000
+    0.30  1.00       3  0.7000       2     0.6667
+    Resolution is 0.1067 between bins and 0.0630 within them.
+
+Bins don't change the Brier score, uncertainty or the exclusions. For the rest, take each scored
+forecast's probability p and outcome o, its bin's mean probability m and rain frequency f, and the lead
+time's rain frequency b.
+
+- **Reliability** is the mean of (m - f)².
+- **Resolution between bins** is the mean of (f - b)². It says how well the bins separate wet from dry.
+- **Resolution within bins** is the mean of 2(p - m)(o - f) - (p - m)². It's how much worse the Brier
+  score would be if every forecast had stated its bin's mean. It's negative if the differences inside
+  the bins did more harm than good.
+
+The summary's resolution is the sum of those two shares, so that the parts still add up to the score.
+It may be negative too. Other tools may print only the first share as resolution, so compare theirs
+with the number between bins.
+
 ## The files
 
 Give any number of UTF-8 CSV files, in any order. The header says which kind each is. Columns and rows

@@ -3,6 +3,7 @@ import cli
 import io
 import system
 import ./archive { Archive, BadInput, rows_below_header }
+import ./bins { Binning, Edges }
 import ./cells { Code }
 import ./gauge { Amount, Rainfall }
 import ./report
@@ -15,12 +16,18 @@ import ./verify
 data Options {
   files: Files,
   threshold: Threshold,  // the least total that counts as rain, in the readings' unit
-  missing: List<Code>,   // an amount that stands for a missing reading, such as 9999 or -999
+  missing: List<Code>,  // an amount that stands for a missing reading, such as 9999 or -999
+  bins: Edges?,  // group probabilities into 1 to 100 even bins, or by edges such as 0,0.05,0.3,1
 }
 
 Options is cli.Cli {
-  files as "FILE", threshold as "-t --threshold AMOUNT", missing as "--missing CODE"
+  files as "FILE",
+  threshold as "-t --threshold AMOUNT",
+  missing as "--missing CODE",
+  bins as "--bins N|EDGES"
 }
+
+fn Options.binning(self) -> Binning? { Binning { edges: try @bins } }
 
 type Files = List<cli.File> where it.size > 0
 type Threshold = Rainfall where it >= 0.000001  // At 0, every window would be wet.
@@ -65,7 +72,7 @@ fn stop(exit_code: u8, message: Str) -> u8 {
   io.report(exit_code, "brier: {system.unquoted_line(message)}")
 }
 
-fn print_report(archive: Archive, threshold: Amount) {
+fn print_report(archive: Archive, threshold: Amount, binning: Binning?) {
   claim before report.text(results, shown_threshold, stations) {
     verify.are_results_of(results, verify.cases_of(archive, threshold))
       and verify.scores_only_measured(results, archive)
@@ -77,7 +84,7 @@ fn print_report(archive: Archive, threshold: Amount) {
     any report.text returned text { io.printed() == text.bytes }
   }
 
-  results = verify.by_lead(archive, threshold)
+  results = verify.by_lead(archive, threshold, binning)
   text = report.text(results, threshold, verify.stations_without_gauge(archive))
   io.with_stdout(add => add(text))
 }
@@ -87,7 +94,7 @@ fn main() -> u8 {
   // were given.
   claim never uses Stdout except [print_report, cli.read, cli.report]
   claim print_report.calls.size <= 1
-  claim before print_report(archive, threshold) {
+  claim before print_report(archive, threshold, _) {
     any cli.read<Options>(_, _, _, _, _) returned options {
       threshold == options.threshold and any load(files, codes) returned loaded {
         identical(files, options.files) and codes == options.missing and identical(loaded, archive)
@@ -105,7 +112,7 @@ fn main() -> u8 {
     }
   }
 
-  print_report(archive, options.threshold) catch e {
+  print_report(archive, options.threshold, options.binning()) catch e {
     return stop(3, "the report is incomplete: {e}")
   }
 

@@ -134,6 +134,12 @@ fn expect_report(
   sections: Str,
   options: Str = "",
 ) {
+  bins_legend = if options.contains("--bins") {
+    "\nA bin includes its From but not its To, and the last also includes 1."
+  } else {
+    ""
+  }
+
   with_rows(forecasts, readings, () => {
     stdout = """
       Rain is a total of 0.2 or more in a forecast's window.
@@ -141,7 +147,7 @@ fn expect_report(
       {summary}
 
       Brier = reliability - resolution + uncertainty, apart from rounding.
-      Lower is better for Brier and reliability, and higher is better for resolution.
+      Lower is better for Brier and reliability, and higher is better for resolution.{bins_legend}
 
       {sections}
 
@@ -485,6 +491,153 @@ test "a code has to be a number with at most six places, and the help has it" wi
     expect run_command("--threshold 0.2 --missing {code} forecasts.csv readings.csv")
       == stopped(2, "--missing has to be a number with at most 6 decimal places (see --help)")
     expect run_command("--help").stdout.contains("--missing CODE")
+  })
+}
+
+// Kew's forecasts for 06:00 to 18:00 on each day from March 4. A day with a `-` has none.
+fn daily_forecasts(lead: Int, probabilities: Str) -> List<Text> {
+  var rows = List<Text>()
+  for day, probability in probabilities.words().list() {
+    issued = Moment.from_seconds(1_772_604_000) + day * 24h - lead * 1h
+    if probability != "-" { rows.push("Kew,{issued},{lead},12,{probability}") }
+  }
+
+  rows
+}
+
+// Kew's readings for the same hours.
+fn daily_readings(amounts: Str) -> List<Text> {
+  var rows = List<Text>()
+  for day, amount in amounts.words().list() {
+    date = "2026-03-{(4 + day).zero_pad(2)}"
+    rows.push("Kew,{date}T06:00Z,{date}T18:00Z,{amount}")
+  }
+
+  rows
+}
+
+test "every bin has a row, unless its lead time has nothing scored" with scenarios {
+  forecasts = daily_forecasts(24, "0.1 0.2 0.5 0.7 0.9 0.02") + daily_forecasts(48, "- - - - - 0.4")
+  readings = daily_readings("0 0 0.1 3.5 0.2 NA")
+  summary = """
+    Lead  Scored  Excluded   Brier  Reliability  Resolution  Uncertainty
+     24h       5         1  0.0800       0.0097      0.1697       0.2400
+     48h       0         1       -            -           -            -
+    """
+  sections = """
+    Lead 24h (windows of 12h)
+    From    To  Scored    Mean  Rained  Frequency
+    0.00  0.05       0       -       0          -
+    0.05  0.30       2  0.1500       0     0.0000
+    0.30  1.00       3  0.7000       2     0.6667
+    Resolution is 0.1067 between bins and 0.0630 within them.
+    Excluded 1 (missing): a reading in the window is marked as missing
+
+    Lead 48h (windows of 12h)
+    Nothing could be scored.
+    Excluded 1 (missing): a reading in the window is marked as missing
+    """
+  expect_report(forecasts, readings, summary, sections, "--bins 0,0.05,0.3,1")
+}
+
+test "a probability is placed after its rounding, and the last bin includes 1" with scenarios {
+  forecasts = daily_forecasts(24, "0 0.1 0.299999 0.3 0.29999999999999993 0.7 0.9 0.95 1")
+  readings = daily_readings("0 0 0 1 0 2 4 0 6")
+  summary = """
+    Lead  Scored  Excluded   Brier  Reliability  Resolution  Uncertainty
+     24h       9         0  0.1869       0.0568      0.1167       0.2469
+    """
+  sections = """
+    Lead 24h (windows of 12h)
+    From    To  Scored    Mean  Rained  Frequency
+    0.00  0.10       1  0.0000       0     0.0000
+    0.10  0.20       1  0.1000       0     0.0000
+    0.20  0.30       1  0.3000       0     0.0000
+    0.30  0.40       2  0.3000       1     0.5000
+    0.40  0.50       0       -       0          -
+    0.50  0.60       0       -       0          -
+    0.60  0.70       0       -       0          -
+    0.70  0.80       1  0.7000       1     1.0000
+    0.80  0.90       0       -       0          -
+    0.90  1.00       3  0.9500       2     0.6667
+    Resolution is 0.1173 between bins and -0.0006 within them.
+    """
+  expect_report(forecasts, readings, summary, sections, "--bins 10")
+}
+
+test "even bins have the edges that are printed" with scenarios {
+  forecasts = daily_forecasts(24, "0 0.333332 0.3333333333 0.666666 0.6666666667 1 0.5")
+  readings = daily_readings("0 0 1 0 2 3 0")
+  summary = """
+    Lead  Scored  Excluded   Brier  Reliability  Resolution  Uncertainty
+     24h       7         0  0.1944       0.0278      0.0782       0.2449
+    """
+  sections = """
+    Lead 24h (windows of 12h)
+        From        To  Scored    Mean  Rained  Frequency
+    0.000000  0.333333       2  0.1667       0     0.0000
+    0.333333  0.666667       3  0.5000       1     0.3333
+    0.666667  1.000000       2  0.8333       2     1.0000
+    Resolution is 0.1497 between bins and -0.0714 within them.
+    """
+  expect_report(forecasts, readings, summary, sections, "--bins 3")
+}
+
+test "resolution may be negative, but never -0.0000" with scenarios {
+  forecasts = daily_forecasts(24, "0.1 0.6 0.8")
+    + daily_forecasts(48, "0.51 0.5 0.49")
+    + daily_forecasts(72, "0.499 0.5 0.501")
+    + daily_forecasts(96, "0.49999 0.5 0.50001")
+  readings = daily_readings("1 0 0")
+  summary = """
+    Lead  Scored  Excluded   Brier  Reliability  Resolution  Uncertainty
+     24h       3         0  0.6033       0.0278     -0.3533       0.2222
+     48h       3         0  0.2434       0.0278      0.0066       0.2222
+     72h       3         0  0.2507       0.0278     -0.0007       0.2222
+     96h       3         0  0.2500       0.0278      0.0000       0.2222
+    """
+  sections = """
+    Lead 24h (windows of 12h)
+    From    To  Scored    Mean  Rained  Frequency
+    0.00  1.00       3  0.5000       1     0.3333
+    Resolution is 0.0000 between bins and -0.3533 within them.
+
+    Lead 48h (windows of 12h)
+    From    To  Scored    Mean  Rained  Frequency
+    0.00  1.00       3  0.5000       1     0.3333
+    Resolution is 0.0000 between bins and 0.0066 within them.
+
+    Lead 72h (windows of 12h)
+    From    To  Scored    Mean  Rained  Frequency
+    0.00  1.00       3  0.5000       1     0.3333
+    Resolution is 0.0000 between bins and -0.0007 within them.
+
+    Lead 96h (windows of 12h)
+    From    To  Scored    Mean  Rained  Frequency
+    0.00  1.00       3  0.5000       1     0.3333
+    Resolution is 0.0000 between bins and 0.0000 within them.
+    """
+  expect_report(forecasts, readings, summary, sections, "--bins 1")
+}
+
+test "a bin's mean is rounded once, and a half upward" with scenarios {
+  with_rows(daily_forecasts(24, "0.00005 0.500049 0.50005"), daily_readings("0 0 0"), () => {
+    expect run_command("-t 1 --bins 2 forecasts.csv readings.csv").stdout.contains("""
+      0.00  0.50       1  0.0001       0     0.0000
+      0.50  1.00       2  0.5000       0     0.0000
+      """)
+  })
+}
+
+test "wrong bins are a wrong option, and the help has the right ones" with scenarios {
+  with_rows(daily_forecasts(24, "0.2 0.8"), daily_readings("0 1"), () => {
+    wrong = each("0,0.5,0.5,1", "0,0.2,0.9", "0", "101", "-3", "2.5", "0,0.1234567,1")
+    expect run_command("--threshold 0.2 --bins {wrong} forecasts.csv readings.csv") == stopped(
+      2,
+      "--bins has to be a whole number from 1 to 100, or edges that rise from 0 to 1 with at "
+        + "most 6 decimal places, such as 0,0.05,0.3,1 (see --help)",
+    )
+    expect run_command("--help").stdout.contains("--bins N|EDGES")
   })
 }
 

@@ -1,8 +1,9 @@
 // Lays out the results as plain text.
 import printf
 import unicode
+import ./bins { Bin }
 import ./gauge { Amount, Exclusion }
-import ./scores { Row }
+import ./scores { Group, Probability, Row, Scores }
 import ./verify { LeadResult }
 
 const legend = """
@@ -10,6 +11,8 @@ const legend = """
   Lower is better for Brier and reliability, and higher is better for resolution.
 
   """
+
+const bins_legend = "A bin includes its From but not its To, and the last also includes 1.\n"
 
 // Each section ends with a newline, and a blank line goes between them.
 pub fn text(results: [LeadResult], threshold: Amount, stations_without_gauge: [Text]) -> Text {
@@ -22,7 +25,7 @@ pub fn text(results: [LeadResult], threshold: Amount, stations_without_gauge: [T
   var sections: List<Text> = [
     "Rain is a total of {rain} or more in a forecast's window.\n",
     summary(results),
-    legend,
+    if results.any(each => each.bins is not none) { legend + bins_legend } else { legend },
   ]
   sections += results.map(lead_section)
   if not stations_without_gauge.is_empty() {
@@ -52,10 +55,10 @@ fn summary_cells(result: LeadResult) -> List<Text> {
 fn lead_section(result: LeadResult) -> Text {
   lengths = result.window_lengths.map(length_text).join(", ")
   var section = "Lead {length_text(result.lead)} (windows of {lengths})\n"
-  section += if result.rows.is_empty() {
-    "Nothing could be scored.\n"
-  } else {
-    reliability(result.rows)
+  section += match (result.scores, result.bins) {
+    (none, _) => "Nothing could be scored.\n"
+    (some(_), none) => reliability(result.rows)
+    (some(parts), some(binned)) => binned_reliability(binned) + shares_of_resolution(parts)
   }
 
   for reason in Exclusion.all {
@@ -71,25 +74,63 @@ fn lead_section(result: LeadResult) -> Text {
 type Frequency = Decimal(4)
 
 // How often it rained, rounded to four places, and a half upward.
-fn frequency(row: Row) -> Frequency {
-  claim -row.forecasts < 2 * (result.units * row.forecasts - 10_000 * row.wet) <= row.forecasts
+fn frequency(wet: Int, forecasts: Int) -> Frequency {
+  require forecasts >= 1, wet >= 0
+  claim -forecasts < 2 * (result.units * forecasts - 10_000 * wet) <= forecasts
 
-  Frequency.from_ratio(row.wet, row.forecasts, :half_up) else panic("a frequency is from 0 to 1")
+  Frequency.from_ratio(wet, forecasts, :half_up) else panic("a frequency is from 0 to 1")
+}
+
+// It's rounded as a frequency is.
+fn mean_probability(group: Group) -> Frequency {
+  require group.forecasts >= 1
+  claim -50 * group.forecasts
+    < 100 * result.units * group.forecasts - group.stated
+    <= 50 * group.forecasts
+
+  Frequency.from_ratio(group.stated, group.forecasts * 1_000_000, :half_up)
+    else panic("a probability is from 0 to 1")
+}
+
+// Every probability in a table gets the same number of places, and enough that none is rounded.
+fn common_width(probabilities: [Probability]) -> Int {
+  var width = "0.00".size
+  for probability in probabilities {
+    width = max(width, probability.text().without_trailing_zeros().size)
+  }
+
+  width
 }
 
 fn reliability(rows: [Row]) -> Text {
-  // Every probability gets the same number of places, and enough that none is rounded.
-  var width = "0.00".size
-  for row in rows {
-    width = max(width, row.probability.text().without_trailing_zeros().size)
-  }
-
+  width = common_width(rows.map(row => row.probability))
   aligned(["Probability", "Scored", "Rained", "Frequency"], rows.map(row => [
     row.probability.text().first_bytes(width),
     "{row.forecasts}",
     "{row.wet}",
-    "{frequency(row)}",
+    "{frequency(row.wet, row.forecasts)}",
   ]))
+}
+
+fn binned_reliability(binned: [Bin]) -> Text {
+  // Each bin starts at 0 or where another ends.
+  width = common_width(binned.map(bin => bin.to))
+  aligned(["From", "To", "Scored", "Mean", "Rained", "Frequency"], binned.map(bin => {
+    group = bin.group
+    is_empty = group.forecasts == 0
+    [
+      bin.from.text().first_bytes(width),
+      bin.to.text().first_bytes(width),
+      "{group.forecasts}",
+      if is_empty { "-" } else { "{mean_probability(group)}" },
+      "{group.wet}",
+      if is_empty { "-" } else { "{frequency(group.wet, group.forecasts)}" },
+    ]
+  }))
+}
+
+fn shares_of_resolution(parts: Scores) -> Text {
+  "Resolution is {parts.between_groups} between bins and {parts.within_groups} within them.\n"
 }
 
 fn aligned(take headings: List<Text>, take rows: List<List<Text>>) -> Text {

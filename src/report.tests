@@ -1,6 +1,6 @@
 fn result(lead: Duration, take rows: List<Row>, take exclusions: List<Exclusion>) -> LeadResult {
   parts = scores.decompose(rows.map(row => row.group()))
-  LeadResult { lead, window_lengths: [90m, 24h], scores: parts, rows, exclusions }
+  LeadResult { lead, window_lengths: [90m, 24h], scores: parts, rows, bins: none, exclusions }
 }
 
 test "the report has a summary, and then each lead time's table and exclusions" {

@@ -85,7 +85,7 @@ pub data Group {
   wet: Int = 0,
   stated: Int = 0,          // the sum of the probabilities
   squared_error: i128 = 0,  // the sum of the squared gaps between probability and outcome
-} where 0 <= wet <= forecasts
+} where 0 <= wet <= forecasts, stated >= 0
 
 // Says that the group has just these rows' forecasts.
 pub spec fn is_group_of(group: Group, rows: [Row]) -> Bool {

@@ -2,6 +2,7 @@
 part proofs/verify
 
 import ./archive { Archive }
+import ./bins { Bin, Binning }
 import ./gauge { Amount, Exclusion, Gauge, Outcome }
 import ./periods { Period }
 import ./scores { Pair, Probability, Row, Scores }
@@ -135,6 +136,7 @@ pub data LeadResult {
   lead: Duration,
   window_lengths: List<Duration>,
   rows: List<Row>,
+  bins: List<Bin>?,             // none unless the user asked for them
   scores: Scores?,              // none if every forecast was excluded
   exclusions: List<Exclusion>,  // one for each excluded forecast
 }
@@ -153,13 +155,16 @@ pub spec fn is_table_of(rows: [Row], cases: [Case]) -> Bool {
     }
 }
 
-pub spec fn are_scores_of(found: Scores?, rows: [Row], cases: [Case]) -> Bool {
-  parts = found else return cases.all(case => case.outcome is :excluded(_))
+pub spec fn are_scores_of(found: LeadResult, cases: [Case]) -> Bool {
+  parts = found.scores else return cases.all(case => case.outcome is :excluded(_))
   scored = cases.count(case => case.outcome is :wet | :dry)
   scores.is_mean(parts.brier, cases.sum(case_gap), scored)
-    and scores.are_parts_of(parts, rows.map(row => row.group()))
-    and parts.resolution == parts.between_groups
     and scores.adds_up(parts)
+    and match found.bins {
+      some(binned) => scores.are_parts_of(parts, binned.map(bin => bin.group))
+      none => scores.are_parts_of(parts, found.rows.map(row => row.group()))
+        and parts.resolution == parts.between_groups
+    }
 }
 
 pub spec fn is_tally_of(exclusions: [Exclusion], cases: [Case]) -> Bool {
@@ -178,12 +183,12 @@ pub spec fn are_lengths_of(lengths: [Duration], cases: [Case]) -> Bool {
 pub spec fn is_result_of(found: LeadResult, cases: [Case]) -> Bool {
   opaque
   is_table_of(found.rows, cases)
-    and are_scores_of(found.scores, found.rows, cases)
+    and are_scores_of(found, cases)
     and is_tally_of(found.exclusions, cases)
     and are_lengths_of(found.window_lengths, cases)
 }
 
-fn score_lead(lead: Duration, cases: [Case]) -> LeadResult {
+fn score_lead(lead: Duration, cases: [Case], binning: Binning?) -> LeadResult {
   claim result.lead == lead
   claim is_result_of(result, cases)
   claim result.exclusions.size == cases.count(case => case.outcome is :excluded(_))
@@ -191,11 +196,18 @@ fn score_lead(lead: Duration, cases: [Case]) -> LeadResult {
   claim (result.scores is none) == cases.all(case => case.outcome is :excluded(_))
 
   rows = scores.reliability_table(scored_pairs(cases))
+  binned = binning.map(chosen => chosen.apply(rows))
+  groups = match binned {
+    some(filled) => filled.map(bin => bin.group)
+    none => rows.map(row => row.group())
+  }
+
   LeadResult {
     lead,
     window_lengths: window_lengths(cases),
-    scores: scores.decompose(rows.map(row => row.group())),
+    scores: scores.decompose(groups),
     rows,
+    bins: binned,
     exclusions: exclusions(cases),
   }
 }
@@ -212,7 +224,7 @@ pub spec fn are_results_of(results: [LeadResult], cases: [Case]) -> Bool {
     }
 }
 
-fn score_leads(cases: [Case]) -> List<LeadResult> {
+fn score_leads(cases: [Case], binning: Binning?) -> List<LeadResult> {
   claim are_results_of(result, cases)
   claim every each in result {
     each.rows.sum(row => row.forecasts) + each.exclusions.size
@@ -228,7 +240,7 @@ fn score_leads(cases: [Case]) -> List<LeadResult> {
         and is_result_of(each, cases.filter(case => case.lead == each.lead))
     }
 
-    results.push(score_lead(lead, group))
+    results.push(score_lead(lead, group, binning))
   }
 
   results.sort_by(each => each.lead)
@@ -255,7 +267,7 @@ pub spec fn scores_only_measured(results: [LeadResult], archive: Archive) -> Boo
   }
 }
 
-pub fn by_lead(archive: Archive, threshold: Amount) -> List<LeadResult> {
+pub fn by_lead(archive: Archive, threshold: Amount, binning: Binning?) -> List<LeadResult> {
   claim are_results_of(result, cases_of(archive, threshold))
   claim scores_only_measured(result, archive)
   claim every target, _ in archive.forecasts { result.any(each => each.lead == target.lead) }
@@ -264,7 +276,7 @@ pub fn by_lead(archive: Archive, threshold: Amount) -> List<LeadResult> {
       == archive.forecasts.keys().count(target => target.lead == each.lead)
   }
 
-  results = score_leads(judge(archive, threshold))
+  results = score_leads(judge(archive, threshold), binning)
   proof results_were_measured(results, archive, threshold)
   results
 }

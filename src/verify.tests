@@ -15,7 +15,7 @@ fn load(forecasts: [Text]) -> Archive {
 
 test "each forecast is judged by its own station's gauge" {
   archive = load(["Kew,2026-03-01T00:00Z,24,6,0.9", "Ayr,2026-03-01T00:00Z,24,6,0.2"])
-  expect by_lead(archive, 1)[0].rows == [
+  expect by_lead(archive, 1, none)[0].rows == [
     Row { probability: 0.2, forecasts: 1, wet: 0 },
     Row { probability: 0.9, forecasts: 1, wet: 1 },
   ]
@@ -27,7 +27,7 @@ test "lead times are scored apart, shortest first" {
     "Kew,2026-03-01T00:00Z,24,12,0.9",
     "Kew,2026-03-01T06:00Z,1d,6,0.3",
   ])
-  results = by_lead(archive, 1)
+  results = by_lead(archive, 1, none)
   expect results.map(result => result.lead) == [24h, 120h]
   expect results.filter_map(result => result.scores?.brier) == [0.05, 0.25]
   expect results[0].window_lengths == [6h, 12h]
@@ -40,14 +40,14 @@ test "excluded forecasts are tallied, and leave the score alone" {
     "Kew,2026-03-01T00:00Z,24,3,0.9",
     "Ayr,2026-03-01T00:00Z,24,12,0.9",
   ])
-  day = by_lead(archive, 1)[0]
+  day = by_lead(archive, 1, none)[0]
   expect day.exclusions == [:missing, :overhang, :gap]
   expect day.scores?.brier == 0.01
 }
 
 test "a station with no gauge is named, and isn't dry" {
   archive = load(["kew,2026-03-01T00:00Z,24,6,0", "Ayr,2026-03-01T00:00Z,48,6,0"])
-  day = by_lead(archive, 1)[0]
+  day = by_lead(archive, 1, none)[0]
   expect day.scores is none
   expect day.exclusions == [:gap]
   expect stations_without_gauge(archive) == ["kew"]
