@@ -50,6 +50,9 @@ only a forecast or two, and reliability and resolution then measure noise. `--bi
   to six places.
 - `--bins 0,0.05,0.3,1` gives the edges themselves. They start at 0, rise strictly, end at 1, and have
   at most six decimal places.
+- `--min-count 30`, beside `--bins`, joins thin bins for each lead time separately. Going up from 0, a
+  bin with fewer than 30 scored forecasts takes in the next, until it has 30 or more. If the last is
+  still short, it joins the one before, if there is one. Excluded forecasts never count.
 
 A bin includes its From but not its To, and the last also includes 1. A probability is placed after
 it's rounded to six places. Each lead time's table then looks like this, where Mean is the bin's mean

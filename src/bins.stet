@@ -127,6 +127,24 @@ fn join_thin(bins: [Bin], min_count: Int) -> List<Bin> {
   joined
 }
 
+// The fewest scored forecasts that a bin should have.
+pub data MinCount { value: Size } where value >= 1
+
+pub MinCount is Shown {
+  fn text(self) -> Text { "{@value}" }
+}
+
+pub MinCount is FromText {
+  misfit = "has to be a whole number of 1 or more"
+
+  fn read(text: Str) -> MinCount? {
+    // No lead time has more forecasts than a Size can count, so any larger number joins the same
+    // bins.
+    value = try text.parse_size_clamped()
+    if value >= 1 { MinCount { value } } else { none }
+  }
+}
+
 // How the user wants probabilities to be grouped. With a `min_count` of 0, no bins are joined.
 pub data Binning { edges: Edges, min_count: Size = 0 }
 

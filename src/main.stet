@@ -3,7 +3,7 @@ import cli
 import io
 import system
 import ./archive { Archive, BadInput, rows_below_header }
-import ./bins { Binning, Edges }
+import ./bins { Binning, Edges, MinCount }
 import ./cells { Code }
 import ./gauge { Amount, Rainfall }
 import ./report
@@ -18,16 +18,20 @@ data Options {
   threshold: Threshold,  // the least total that counts as rain, in the readings' unit
   missing: List<Code>,  // an amount that stands for a missing reading, such as 9999 or -999
   bins: Edges?,  // group probabilities into 1 to 100 even bins, or by edges such as 0,0.05,0.3,1
-}
+  min_count: MinCount?,  // join thin bins until each has at least K scored forecasts (needs --bins)
+} where min_count is none or bins is not none, "--min-count needs --bins"
 
 Options is cli.Cli {
   files as "FILE",
   threshold as "-t --threshold AMOUNT",
   missing as "--missing CODE",
-  bins as "--bins N|EDGES"
+  bins as "--bins N|EDGES",
+  min_count as "--min-count K"
 }
 
-fn Options.binning(self) -> Binning? { Binning { edges: try @bins } }
+fn Options.binning(self) -> Binning? {
+  Binning { edges: try @bins, min_count: @min_count?.value else 0 }
+}
 
 type Files = List<cli.File> where it.size > 0
 type Threshold = Rainfall where it >= 0.000001  // At 0, every window would be wet.

@@ -641,6 +641,63 @@ test "wrong bins are a wrong option, and the help has the right ones" with scena
   })
 }
 
+test "thin bins are joined for each lead time, and excluded forecasts don't count" with scenarios {
+  forecasts = daily_forecasts(24, "0.02 0.11 0.05 0.2 0.4 0.45 0.55 0.6 0.93 0.9")
+    + daily_forecasts(48, "0.1 0.1 0.1 0.1 0.8 0.3 0.8 0.55 0.8 0.3")
+    + daily_forecasts(72, "0.2 - 0.5 - 0.9")
+  readings = daily_readings("0 0 9999 0 1 0 2 0.2 5")
+  summary = """
+    Lead  Scored  Excluded   Brier  Reliability  Resolution  Uncertainty
+     24h       8         2  0.1228       0.0332      0.1604       0.2500
+     48h       8         2  0.0553       0.0178      0.2125       0.2500
+     72h       2         1  0.0250       0.0025      0.2275       0.2500
+    """
+  sections = """
+    Lead 24h (windows of 12h)
+    From    To  Scored    Mean  Rained  Frequency
+    0.00  0.25       3  0.1100       0     0.0000
+    0.25  1.00       5  0.5860       4     0.8000
+    Resolution is 0.1500 between bins and 0.0104 within them.
+    Excluded 1 (gap): no reading is listed for some or all of the window
+    Excluded 1 (missing): a reading in the window is marked as missing
+
+    Lead 48h (windows of 12h)
+     From     To  Scored    Mean  Rained  Frequency
+    0.000  0.125       3  0.1000       0     0.0000
+    0.125  1.000       5  0.6500       4     0.8000
+    Resolution is 0.1500 between bins and 0.0625 within them.
+    Excluded 1 (gap): no reading is listed for some or all of the window
+    Excluded 1 (missing): a reading in the window is marked as missing
+
+    Lead 72h (windows of 12h)
+    From    To  Scored    Mean  Rained  Frequency
+    0.00  1.00       2  0.5500       1     0.5000
+    Resolution is 0.0000 between bins and 0.2275 within them.
+    Excluded 1 (missing): a reading in the window is marked as missing
+    """
+  expect_report(forecasts, readings, summary, sections, "--bins 8 --min-count 3 --missing 9999")
+}
+
+test "a least count has no upper limit" with scenarios {
+  with_rows(daily_forecasts(24, "0.2 0.8"), daily_readings("0 1"), () => {
+    count = each("2", "3", "99999999999999999999")
+    ran = run_command("-t 1 --bins 10 --min-count {count} forecasts.csv readings.csv")
+    expect (ran.exit_code, ran.stderr) == (0, "")
+    expect ran == run_command("-t 1 --bins 1 forecasts.csv readings.csv")
+  })
+}
+
+test "a least count has to be 1 or more, and needs bins, and the help has it" with scenarios {
+  with_rows(daily_forecasts(24, "0.2 0.8"), daily_readings("0 1"), () => {
+    wrong = each("0", "-1", "1.5", "few")
+    expect run_command("--threshold 0.2 --bins 2 --min-count {wrong} forecasts.csv readings.csv")
+      == stopped(2, "--min-count has to be a whole number of 1 or more (see --help)")
+    expect run_command("--threshold 0.2 --min-count 2 forecasts.csv readings.csv")
+      == stopped(2, "--min-count needs --bins (see --help)")
+    expect run_command("--help").stdout.contains("--min-count K")
+  })
+}
+
 // A small world, in which forecasts and readings often meet. Each type has few values.
 type Station = ayr | kew
 type Hour = Int where 0 <= it <= 2
