@@ -786,53 +786,118 @@ fn model_verdict(forecast: Forecast, all_readings: [Observation]) -> Verdict {
 
 // Rounds a fraction to four places, and a half upward.
 fn four_places(top: Int, bottom: Int) -> Text {
-  units = (20_000 * top + bottom) / (2 * bottom)
-  "{units / 10_000}.{(units % 10_000).zero_pad(4)}"
+  units = (20_000 * top + bottom).floor_div(2 * bottom)
+  sign = if units < 0 { "-" } else { "" }
+  "{sign}{units.abs() / 10_000}.{(units.abs() % 10_000).zero_pad(4)}"
 }
 
 // Likewise, but either neighbor will do for an exact half, as in "0.2187|0.2188".
 fn nearest_four_places(top: Int, bottom: Int) -> Text {
-  if (20_000 * top) % (2 * bottom) != bottom { return four_places(top, bottom) }
-  "{four_places(10_000 * top / bottom, 10_000)}|{four_places(top, bottom)}"
+  if (20_000 * top).floor_mod(2 * bottom) != bottom { return four_places(top, bottom) }
+  "{four_places((10_000 * top).floor_div(bottom), 10_000)}|{four_places(top, bottom)}"
 }
 
 data Judged { quarters: Int, verdict: Verdict }
 
-// The Brier score and its parts, each as the textbook's mean over the scored forecasts.
-fn model_scores(scored: [Judged]) -> Text {
-  if scored.is_empty() { return "- - - -" }
+data ModelScores { summary: Text, shares: Text }
 
-  // This stands for 1. Any count up to 12 divides it, so every frequency is a whole number.
-  one = 27_720
+// The Brier score and its parts, each as a mean over the scored forecasts, which are in these
+// groups.
+fn model_scores(groups: [List<Judged>]) -> ModelScores {
+  scored = groups.flat_map(alike => alike)
+  if scored.is_empty() { return ModelScores { summary: "- - - -", shares: "" } }
+
+  // This stands for 1. Any count up to 12 divides a quarter of it, so every mean is a whole number.
+  one = 4 * 27_720
   wet = scored.count(each => each.verdict is :wet)
   base_rate = one * wet / scored.size
-  var brier = 0, reliability = 0, resolution = 0, uncertainty = 0
-  for each in scored {
-    alike = scored.filter(other => other.quarters == each.quarters)
-    frequency = one * alike.count(other => other.verdict is :wet) / alike.size
-    stated = one * each.quarters / 4
-    observed = if each.verdict is :wet { one } else { 0 }
-    brier += (stated - observed).pow(2)
-    reliability += (stated - frequency).pow(2)
-    resolution += (frequency - base_rate).pow(2)
-    uncertainty += (observed - base_rate).pow(2)
-  }
-
-  whole = scored.size * one * one
-  "{four_places(brier, whole)} {nearest_four_places(reliability, whole)} "
-    + "{nearest_four_places(resolution, whole)} {four_places(uncertainty, whole)}"
-}
-
-fn model_section(judged: [Judged]) -> List<Text> {
-  var lines = List<Text>()
-  for quarters in 1..=3 {
-    wet = judged.count(each => each == Judged { quarters, verdict: :wet })
-    scored = wet + judged.count(each => each == Judged { quarters, verdict: :dry })
-    if scored > 0 {
-      lines.push("0.{25 * quarters} {scored} {wet} {four_places(wet, scored)}")
+  var brier = 0, reliability = 0, between = 0, within = 0, uncertainty = 0
+  for alike in groups {
+    for each in alike {
+      frequency = one * alike.count(other => other.verdict is :wet) / alike.size
+      mean = one * alike.sum(other => other.quarters) / 4 / alike.size
+      stated = one * each.quarters / 4
+      observed = if each.verdict is :wet { one } else { 0 }
+      brier += (stated - observed).pow(2)
+      reliability += (mean - frequency).pow(2)
+      between += (frequency - base_rate).pow(2)
+      within += 2 * (stated - mean) * (observed - frequency) - (stated - mean).pow(2)
+      uncertainty += (observed - base_rate).pow(2)
     }
   }
 
+  whole = scored.size * one * one
+  ModelScores {
+    summary: "{four_places(brier, whole)} {nearest_four_places(reliability, whole)} "
+      + "{nearest_four_places(between + within, whole)} {four_places(uncertainty, whole)}",
+    shares: "Resolution is {nearest_four_places(between, whole)} between bins and "
+      + "{nearest_four_places(within, whole)} within them.",
+  }
+}
+
+type BinCount = Int where 1 <= it <= 8
+type LeastCount = Int where 0 <= it <= 3  // At 0, the option is left out.
+data EvenBins { count: BinCount, min_count: LeastCount }
+
+// The forecasts from edge number `from` up to edge number `to`. None of them states 1.
+fn model_members(scored: [Judged], even: EvenBins, from: Int, to: Int) -> List<Judged> {
+  scored.filter(each => 4 * from <= each.quarters * even.count < 4 * to)
+}
+
+// The numbers of the edges that joining leaves. One stays if there's enough on both sides of it.
+fn model_edges(scored: [Judged], even: EvenBins) -> List<Int> {
+  var kept: List<Int> = [0]
+  for edge in 1..even.count {
+    below = model_members(scored, even, kept[kept.size - 1], edge)
+    above = model_members(scored, even, edge, even.count)
+    if min(below.size, above.size) >= even.min_count { kept.push(edge) }
+  }
+
+  kept + [even.count]
+}
+
+// A lead time's scores as the summary has them, and the lines of its table.
+fn model_table(scored: [Judged]) -> (Text, List<Text>) {
+  var groups = List<List<Judged>>(), lines = List<Text>()
+  for quarters in 1..=3 {
+    alike = scored.filter(each => each.quarters == quarters)
+    if alike.is_empty() { continue }
+    wet = alike.count(each => each.verdict is :wet)
+    lines.push("0.{25 * quarters} {alike.size} {wet} {four_places(wet, alike.size)}")
+    groups.push(alike)
+  }
+
+  (model_scores(groups).summary, lines)
+}
+
+fn model_binned_table(scored: [Judged], even: EvenBins) -> (Text, List<Text>) {
+  kept = model_edges(scored, even)
+  var edges = kept.map(edge => (F64(edge) / F64(even.count)).to_fixed(6))
+  while edges.all(edge => edge.size > "0.00".size and edge.ends_with("0")) {
+    for edit edge in edges { edge.truncate(edge.size - 1) }
+  }
+
+  var groups = List<List<Judged>>(), lines = List<Text>()
+  for at in 1..kept.size {
+    alike = model_members(scored, even, kept[at - 1], kept[at])
+    wet = alike.count(each => each.verdict is :wet)
+    cells = if alike.is_empty() {
+      "0 - 0 -"
+    } else {
+      mean = four_places(alike.sum(each => each.quarters), 4 * alike.size)
+      "{alike.size} {mean} {wet} {four_places(wet, alike.size)}"
+    }
+
+    lines.push("{edges[at - 1]} {edges[at]} {cells}")
+    groups.push(alike)
+  }
+
+  found = model_scores(groups)
+  (found.summary, lines + [found.shares])
+}
+
+fn model_exclusions(judged: [Judged]) -> List<Text> {
+  var lines = List<Text>()
   for reason in [Verdict.gap, :missing, :overhang, :conflict] {
     count = judged.count(each => each.verdict == reason)
     if count > 0 { lines.push("Excluded {count} ({reason.name})") }
@@ -842,7 +907,7 @@ fn model_section(judged: [Judged]) -> List<Text> {
 }
 
 // The lines of the report that depend on the data, as `findings` gives them.
-fn model_findings(forecasts: [Forecast], readings: [Observation]) -> List<Text> {
+fn model_findings(forecasts: [Forecast], readings: [Observation], bins: EvenBins?) -> List<Text> {
   var summary = List<Text>(), sections = List<Text>()
   for lead in 1..=2 {
     ahead = forecasts.filter(each => each.lead == lead)
@@ -850,10 +915,15 @@ fn model_findings(forecasts: [Forecast], readings: [Observation]) -> List<Text> 
     judged =
       ahead.map(each => Judged { quarters: each.quarters, verdict: model_verdict(each, readings) })
     scored = judged.filter(each => each.verdict is :wet | :dry)
-    summary.push("{lead}h {scored.size} {judged.size - scored.size} {model_scores(scored)}")
+    (parts, lines) = match bins {
+      some(even) if not scored.is_empty() => model_binned_table(scored, even)
+      else => model_table(scored)
+    }
+
+    summary.push("{lead}h {scored.size} {judged.size - scored.size} {parts}")
     lengths = [1, 2].filter(length => ahead.any(each => each.length == length))
     sections.push("Lead {lead}h (windows of {lengths.map(length => "{length}h").join(", ")})")
-    sections += model_section(judged)
+    sections += lines + model_exclusions(judged)
   }
 
   for station in Station.all {
@@ -868,7 +938,10 @@ fn model_findings(forecasts: [Forecast], readings: [Observation]) -> List<Text> 
 
 // Leaves out a report's padding and fixed wording, which have tests of their own.
 fn findings(printed: Str) -> List<Text> {
-  fixed = ["Rain is", "Lead Scored", "Brier =", "Lower is", "Probability", "Nothing", "Stations"]
+  fixed = [
+    "Rain is", "Lead Scored", "Brier =", "Lower is", "A bin", "Probability", "From", "Nothing",
+    "Stations",
+  ]
   printed.lines()
     .map(line => line.cut(':').0.words().list().join(" "))
     .filter(line => not line.is_empty() and not fixed.any(start => line.starts_with(start)))
@@ -892,21 +965,45 @@ fn without_repeats(drawn: [Forecast]) -> List<Forecast> {
   forecasts
 }
 
-test "what main prints matches a plain model" (drawn: Forecasts, readings: Observations)
-    with scenarios {
-  forecasts = without_repeats(drawn)
+fn expect_as_model(forecasts: [Forecast], readings: [Observation], bins: EvenBins?) {
+  options = match bins {
+    none => ""
+    some(EvenBins { count, min_count: 0 }) => "--bins {count}"
+    some(EvenBins { count, min_count }) => "--bins {count} --min-count {min_count}"
+  }
+
   half = readings.size / 2
   scenarios.run(main, autostart: false, () => {
     write_file("early.csv", reading_file(readings[..half]))
     write_file("forecasts.csv", forecast_file(forecasts))
     write_file("late.csv", reading_file(readings[half..]))
-    ran = run_command("-t 2 early.csv forecasts.csv late.csv")
+    ran = run_command("-t 2 {options} early.csv forecasts.csv late.csv")
     expect (ran.exit_code, ran.stderr) == (0, "")
     found = findings(ran.stdout)
-    expected = model_findings(forecasts, readings)
+    expected = model_findings(forecasts, readings, bins)
     expect found.size == expected.size
     for at, line in found { expect fits(line, expected[at]) }
   })
+}
+
+test "what main prints matches a plain model" (drawn: Forecasts, readings: Observations)
+    with scenarios {
+  expect_as_model(without_repeats(drawn), readings, none)
+}
+
+test "what main prints with bins matches a plain model" (
+  drawn: Forecasts,
+  rain: [Rain; 3],
+  others: Observations,
+  bins: EvenBins,
+) with scenarios {
+  // Kew has hourly readings, so that enough forecasts are scored to fill several bins.
+  var readings = others.filter(each => each.station is :ayr)
+  for start in 0..3 {
+    readings.push(Observation { station: :kew, start, length: 1, rain: rain[start] })
+  }
+
+  expect_as_model(without_repeats(drawn), readings, bins)
 }
 
 test "named codes give just the report that NA would" (

@@ -3,6 +3,7 @@
 
 An argument sets the number of stations, for timing a larger run.
 """
+import math
 import os
 import random
 import re
@@ -12,6 +13,7 @@ from collections import Counter, defaultdict
 from datetime import datetime, timedelta, timezone
 from fractions import Fraction
 from functools import cache
+from itertools import pairwise
 
 STATIONS = int(sys.argv[1]) if len(sys.argv) > 1 else 100
 HOURS = 92 * 24
@@ -71,26 +73,95 @@ def outcome(by_hour, start):
 
 
 def rounded(fraction):
-    units = int(fraction * 10000 + Fraction(1, 2))
-    return f"{units // 10000}.{units % 10000:04}"
+    units = math.floor(fraction * 10000 + Fraction(1, 2))
+    return f"{'-' if units < 0 else ''}{abs(units) // 10000}.{abs(units) % 10000:04}"
 
 
-def expected_lines(lead, tally):
+def plain_table(rows):
+    """Returns reliability, resolution and the table's lines. A row is (probability, count, wet)."""
+    scored = sum(n for _, n, _ in rows)
+    base = Fraction(sum(wet for _, _, wet in rows), scored)
+    reliability = sum(n * (p - Fraction(wet, n)) ** 2 for p, n, wet in rows) / scored
+    resolution = sum(n * (Fraction(wet, n) - base) ** 2 for _, n, wet in rows) / scored
+    lines = [f"{float(p):.2f} {n} {wet} {rounded(Fraction(wet, n))}" for p, n, wet in rows]
+    return reliability, resolution, lines
+
+
+def rows_in(rows, low, high):
+    return [row for row in rows if low <= row[0] < high or row[0] == high == 1]
+
+
+def joined_edges(rows, edges, min_count):
+    def is_short(low, high):
+        return sum(n for _, n, _ in rows_in(rows, low, high)) < min_count
+
+    kept = [0]
+    for edge in edges[1:-1]:
+        if not is_short(kept[-1], edge):
+            kept.append(edge)
+    if len(kept) > 1 and is_short(kept[-1], 1):
+        kept.pop()
+    return kept + [1]
+
+
+def binned_table(rows, edges, min_count):
+    """Is like plain_table, for these bins."""
+    edges = joined_edges(rows, edges, min_count)
+    places = next(n for n in range(2, 7) if all(edge * 10**n % 1 == 0 for edge in edges))
+    scored = sum(n for _, n, _ in rows)
+    base = Fraction(sum(wet for _, _, wet in rows), scored)
+    reliability = between = within = 0
+    lines = []
+    for low, high in pairwise(edges):
+        members = rows_in(rows, low, high)
+        count, rained = sum(n for _, n, _ in members), sum(wet for _, _, wet in members)
+        span = f"{float(low):.{places}f} {float(high):.{places}f}"
+        if count == 0:
+            lines.append(f"{span} 0 - 0 -")
+            continue
+        m, f = sum(n * p for p, n, _ in members) / count, Fraction(rained, count)
+        lines.append(f"{span} {count} {rounded(m)} {rained} {rounded(f)}")
+        reliability += count * (m - f) ** 2 / scored
+        between += count * (f - base) ** 2 / scored
+        for p, n, wet in members:
+            for o, times in [(1, wet), (0, n - wet)]:
+                within += times * (2 * (p - m) * (o - f) - (p - m) ** 2) / scored
+    lines.append(f"Resolution is {rounded(between)} between bins and {rounded(within)} within them.")
+    return reliability, between + within, lines
+
+
+def expected_lines(lead, tally, table):
     """Returns the lead time's line in the summary, and the lines of its own section."""
     rows = [(Fraction(p, 100), tally[p, 0] + tally[p, 1], tally[p, 1]) for p in range(101)]
     rows = [row for row in rows if row[1] > 0]
     scored = sum(n for _, n, _ in rows)
     base = Fraction(sum(wet for _, _, wet in rows), scored)
     brier = sum(wet * (1 - p) ** 2 + (n - wet) * p**2 for p, n, wet in rows) / scored
-    reliability = sum(n * (p - Fraction(wet, n)) ** 2 for p, n, wet in rows) / scored
-    resolution = sum(n * (Fraction(wet, n) - base) ** 2 for _, n, wet in rows) / scored
+    reliability, resolution, section = table(rows)
     scores = " ".join(map(rounded, [brier, reliability, resolution, base * (1 - base)]))
-    section = [f"{float(p):.2f} {n} {wet} {rounded(Fraction(wet, n))}" for p, n, wet in rows]
     for reason in ["gap", "missing", "overhang"]:
         count = sum(tally[p, reason] for p in range(101))
         if count > 0:
             section.append(f"Excluded {count} ({reason})")
     return f"{lead}h {scored} {sum(tally.values()) - scored} {scores}", section
+
+
+def check_report(options, table):
+    command = [os.environ["PROGRAM"], "-t", str(THRESHOLD_TENTHS / 10), *options.split()]
+    command += ["forecasts.csv", "readings.csv"]
+    report = subprocess.run(command, check=True, stdout=subprocess.PIPE, text=True).stdout
+
+    # The layout and the wording have tests of their own.
+    lines = [" ".join(line.split(":")[0].split()) for line in report.splitlines()]
+    found = [line for line in lines if re.match(r"\d|Excluded|Resolution", line)]
+    summary, sections = zip(*(expected_lines(lead, tallies[lead], table) for lead in LEADS))
+    for got, expected in zip(found, list(summary) + sum(sections, []), strict=True):
+        if got != expected:
+            sys.exit(f"with {options!r}, expected {expected!r}, but got {got!r}")
+
+
+def even_edges(count):
+    return [round(Fraction(at, count), 6) for at in range(count + 1)]
 
 
 def write_shuffled(name, header, lines):
@@ -115,13 +186,10 @@ for station in range(STATIONS):
 
 write_shuffled("readings.csv", "station,start,end,amount", readings)
 write_shuffled("forecasts.csv", "station,issued,lead,window,probability", forecasts)
-command = [os.environ["PROGRAM"], "-t", str(THRESHOLD_TENTHS / 10), "forecasts.csv", "readings.csv"]
-report = subprocess.run(command, check=True, stdout=subprocess.PIPE, text=True).stdout
 
-# The layout and the wording have tests of their own.
-lines = [" ".join(line.split(":")[0].split()) for line in report.splitlines()]
-found = [line for line in lines if re.match(r"\d|Excluded", line)]
-summary, sections = zip(*(expected_lines(lead, tallies[lead]) for lead in LEADS))
-for got, expected in zip(found, list(summary) + sum(sections, []), strict=True):
-    if got != expected:
-        sys.exit(f"expected {expected!r}, but got {got!r}")
+check_report("", plain_table)
+check_report("--bins 7", lambda rows: binned_table(rows, even_edges(7), 0))
+check_report("--bins 100 --min-count 900", lambda rows: binned_table(rows, even_edges(100), 900))
+listed = "0,0.001,0.005,0.05,0.3,0.99,1"
+listed_edges = [Fraction(edge) for edge in listed.split(",")]
+check_report(f"--bins {listed}", lambda rows: binned_table(rows, listed_edges, 0))

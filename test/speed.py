@@ -29,6 +29,7 @@ class Season:
     has_totals: bool = False  # for each window, beside the readings
     is_shuffled: bool = False
     rain: float = 0.1  # in each minute
+    edges: int = 0  # for --bins, whose bins are then joined
 
 
 # Each has far more of something than the easy one does.
@@ -47,6 +48,8 @@ HARD = [
     Season(reading=1, leads=60, window=DAY, has_totals=True, rain=0.000001),
     Season(days=90, reading=1, issued_every=30 * DAY, window=30 * DAY, rain=0.000001),
     Season(copies=50, leads=100, window=DAY, rain=0.000001),
+    Season(stations=100, probabilities=1_000_000, edges=10_001),
+    Season(days=1, leads=5000, edges=101),
 ]
 
 
@@ -86,8 +89,11 @@ def write(name, header, rows, is_shuffled):
         file.writelines(rows)
 
 
-def cpu_seconds():
+def cpu_seconds(season):
     command = [os.environ["PROGRAM"], "-t", "0.2", "forecasts.csv", "readings.csv"]
+    if season.edges > 0:
+        edges = ",".join(str(at / (season.edges - 1)) for at in range(season.edges))
+        command += ["--bins", edges, "--min-count", "10"]
     before = resource.getrusage(resource.RUSAGE_CHILDREN)
     report = subprocess.run(command, check=True, stdout=subprocess.PIPE, text=True).stdout
     after = resource.getrusage(resource.RUSAGE_CHILDREN)
@@ -99,7 +105,7 @@ def seconds_per_row(season):
     readings, forecasts = list(reading_rows(season)), list(forecast_rows(season))
     write("readings.csv", "station,start,end,amount", readings, season.is_shuffled)
     write("forecasts.csv", "station,issued,lead,window,probability", forecasts, season.is_shuffled)
-    return min(cpu_seconds() for _ in range(2)) / (len(readings) + len(forecasts))
+    return min(cpu_seconds(season) for _ in range(2)) / (len(readings) + len(forecasts))
 
 
 random.seed(1)
