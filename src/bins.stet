@@ -1,4 +1,6 @@
 // Gathers the rows of a reliability table into bins of probability.
+part proofs/bins
+
 import ./scores { Group, Probability, Row }
 
 const most_even_bins = 100
@@ -71,11 +73,22 @@ pub spec fn holds(from: Probability, to: Probability, stated: Probability) -> Bo
   from <= stated and (stated < to or to == 1)
 }
 
-// Says that each bin has just the rows whose probability it holds.
-pub spec fn are_filled_from(bins: [Bin], rows: [Row]) -> Bool {
-  every bin in bins {
-    scores.is_group_of(bin.group, rows.filter(row => holds(bin.from, bin.to, row.probability)))
-  }
+pub spec fn rows_held(rows: [Row], from: Probability, to: Probability) -> [Row] {
+  rows.filter(row => holds(from, to, row.probability))
+}
+
+// Says that the bin has just the rows whose probability it holds.
+pub spec fn is_filled_from(bin: Bin, rows: [Row]) -> Bool {
+  scores.is_group_of(bin.group, rows_held(rows, bin.from, bin.to))
+}
+
+// Says that the bins run from 0 to `end`, and that each starts where the one before ends.
+pub spec fn reach(bins: [Bin], end: Probability) -> Bool {
+  last = bins.last() else return end == 0
+  bins[0].from == 0
+    and last.to == end
+    and (every bin in bins { bin.from < bin.to })
+    and every at in 1..bins.size { bins[at - 1].to == bins[at].from }
 }
 
 // Has a bin between each edge and the next, lowest first, even if it's empty.
@@ -85,7 +98,8 @@ fn fill(edges: Edges, rows: [Row]) -> List<Bin> {
     bin.from == edges.values[at] and bin.to == edges.values[at + 1]
   }
 
-  claim are_filled_from(result, rows)
+  claim reach(result, 1)
+  claim every bin in result { is_filled_from(bin, rows) }
 
   var bins = List.filled_by(edges.values.size - 1, at => Bin {
     from: edges.values[at],
@@ -93,9 +107,21 @@ fn fill(edges: Edges, rows: [Row]) -> List<Bin> {
     group: Group {},
   })
 
-  for row in rows {
+  for done, row in rows {
+    invariant bins.size == edges.values.size - 1
+    invariant every at, bin in bins {
+      bin.from == edges.values[at] and bin.to == edges.values[at + 1]
+    }
+
+    invariant every bin in bins { is_filled_from(bin, rows[..done]) }
+
     at = bins.partition_point(bin => bin.from <= row.probability) - 1
+    prove every other, bin in bins { holds(bin.from, bin.to, row.probability) == (other == at) }
+    spec before = bins
     bins[at].group = bins[at].group.plus(row.group())
+    prove every other, bin in bins { is_filled_from(bin, rows[..done + 1]) } by {
+      takes_row(before[other], bin, rows, done)
+    }
   }
 
   bins
@@ -109,22 +135,6 @@ fn widen_last(edit bins: List<Bin>, next: Bin) {
 
 fn ends_short(bins: [Bin], min_count: Int) -> Bool {
   bins.last() is some(last) and last.group.forecasts < min_count
-}
-
-// Going up from 0, a short bin takes in the next. If the last is still short, it joins the one
-// before.
-fn join_thin(bins: [Bin], min_count: Int) -> List<Bin> {
-  var joined = List<Bin>()
-  for bin in bins {
-    if ends_short(joined, min_count) { widen_last(edit joined, bin) } else { joined.push(bin) }
-  }
-
-  if joined.size >= 2 and ends_short(joined, min_count) {
-    short = joined.remove(joined.size - 1)
-    widen_last(edit joined, short)
-  }
-
-  joined
 }
 
 // The fewest scored forecasts that a bin should have.
@@ -148,5 +158,76 @@ pub MinCount is FromText {
 // How the user wants probabilities to be grouped. With a `min_count` of 0, no bins are joined.
 pub data Binning { edges: Edges, min_count: Size = 0 }
 
-// The bins for one lead time's rows, lowest first.
-pub fn Binning.apply(self, rows: [Row]) -> List<Bin> { join_thin(fill(@edges, rows), @min_count) }
+pub spec fn count_held(rows: [Row], from: Probability, to: Probability) -> Int {
+  rows_held(rows, from, to).sum(row => row.forecasts)
+}
+
+// Says that the bin ends at the first of the user's edges that gives it enough forecasts.
+pub spec fn ends_first(bin: Bin, binning: Binning, rows: [Row]) -> Bool {
+  every edge in binning.edges.values {
+    if bin.from < edge < bin.to { count_held(rows, bin.from, edge) < binning.min_count }
+  }
+}
+
+// Says that none of the user's edges would split the bin in two that each had enough forecasts.
+pub spec fn is_unsplittable(bin: Bin, binning: Binning, rows: [Row]) -> Bool {
+  every edge in binning.edges.values {
+    if bin.from < edge < bin.to {
+      count_held(rows, bin.from, edge) < binning.min_count
+        or count_held(rows, edge, bin.to) < binning.min_count
+    }
+  }
+}
+
+// Says that these are the bins that the user asked for, and that they have just these rows.
+pub spec fn are_bins_of(bins: [Bin], binning: Binning, rows: [Row]) -> Bool {
+  reach(bins, 1) and every bin in bins {
+    is_filled_from(bin, rows)
+      and binning.edges.values.has(bin.to)
+      and (bin.group.forecasts >= binning.min_count or bins.size == 1)
+      and (bin.to == 1 or ends_first(bin, binning, rows))
+      and is_unsplittable(bin, binning, rows)
+  }
+}
+
+// Says that each probability has exactly one bin, and that no forecast is lost or counted twice.
+pub spec fn count_each_once(bins: [Bin], rows: [Row]) -> Bool {
+  (every stated: Probability { bins.count(bin => holds(bin.from, bin.to, stated)) == 1 })
+    and bins.sum(bin => bin.group.forecasts) == rows.sum(row => row.forecasts)
+    and bins.sum(bin => bin.group.wet) == rows.sum(row => row.wet)
+    and bins.sum(bin => bin.group.squared_error) == rows.sum(scores.row_gaps)
+}
+
+// The bins for one lead time's rows, lowest first. Going up from 0, a short bin takes in the next.
+// If the last is still short, it joins the one before.
+pub fn Binning.apply(self, rows: [Row]) -> List<Bin> {
+  claim are_bins_of(result, self, rows)
+  claim count_each_once(result, rows)
+
+  var joined = List<Bin>()
+  for at, bin in fill(@edges, rows) {
+    invariant reach(joined, @edges.values[at])
+    invariant every each in joined { is_filled_from(each, rows) }
+    invariant every each in joined { @edges.values.has(each.to) }
+    invariant every each in joined { ends_first(each, self, rows) }
+    invariant every before in 0..joined.size - 1 { joined[before].group.forecasts >= @min_count }
+
+    prove every edge in @edges.values { not bin.from < edge < bin.to }
+    if ends_short(joined, @min_count) {
+      proof held_splits(rows, joined[joined.size - 1].from, bin.from, bin.to)
+      widen_last(edit joined, bin)
+    } else {
+      joined.push(bin)
+    }
+  }
+
+  if joined.size >= 2 and ends_short(joined, @min_count) {
+    short = joined.remove(joined.size - 1)
+    proof held_splits(rows, joined[joined.size - 1].from, short.from, short.to)
+    proof stays_unsplittable(joined[joined.size - 1], short, self, rows)
+    widen_last(edit joined, short)
+  }
+
+  proof all_are_counted(joined, rows)
+  joined
+}

@@ -33,6 +33,11 @@ fn Options.binning(self) -> Binning? {
   Binning { edges: try @bins, min_count: @min_count?.value else 0 }
 }
 
+spec fn is_chosen(binning: Binning?, options: Options) -> Bool {
+  chosen = binning else return options.bins is none
+  options.bins == chosen.edges and chosen.min_count == (options.min_count?.value else 0)
+}
+
 type Files = List<cli.File> where it.size > 0
 type Threshold = Rainfall where it >= 0.000001  // At 0, every window would be wet.
 
@@ -78,7 +83,7 @@ fn stop(exit_code: u8, message: Str) -> u8 {
 
 fn print_report(archive: Archive, threshold: Amount, binning: Binning?) {
   claim before report.text(results, shown_threshold, stations) {
-    verify.are_results_of(results, verify.cases_of(archive, threshold))
+    verify.are_results_of(results, verify.cases_of(archive, threshold), binning)
       and verify.scores_only_measured(results, archive)
       and verify.are_without_gauge(stations, archive)
       and shown_threshold == threshold
@@ -94,15 +99,18 @@ fn print_report(archive: Archive, threshold: Amount, binning: Binning?) {
 }
 
 fn main() -> u8 {
-  // Apart from its help, it prints just one report, for the files, the codes and the threshold that
-  // were given.
+  // Apart from its help, it prints just one report, for the files and the options that were given.
   claim never uses Stdout except [print_report, cli.read, cli.report]
   claim print_report.calls.size <= 1
-  claim before print_report(archive, threshold, _) {
+  claim before print_report(archive, threshold, binning) {
     any cli.read<Options>(_, _, _, _, _) returned options {
-      threshold == options.threshold and any load(files, codes) returned loaded {
-        identical(files, options.files) and codes == options.missing and identical(loaded, archive)
-      }
+      threshold == options.threshold
+        and is_chosen(binning, options)
+        and any load(files, codes) returned loaded {
+          identical(files, options.files)
+            and codes == options.missing
+            and identical(loaded, archive)
+        }
     }
   }
 

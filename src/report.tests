@@ -1,5 +1,5 @@
 fn result(lead: Duration, take rows: List<Row>, take exclusions: List<Exclusion>) -> LeadResult {
-  parts = scores.decompose(rows.map(row => row.group()))
+  parts = scores.decompose(scores.separate(rows))
   LeadResult { lead, window_lengths: [90m, 24h], scores: parts, rows, bins: none, exclusions }
 }
 

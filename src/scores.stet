@@ -39,6 +39,7 @@ pub fn reliability_table(pairs: [Pair]) -> List<Row> {
   claim every row in result { is_count(row, pairs) }
   claim every pair in pairs { result.any(row => row.probability == pair.probability) }
   claim result.sum(row => row.forecasts) == pairs.size
+  claim result.sum(row => row.wet) == pairs.count(pair => pair.rained)
   claim result.sum(row_gaps) == pairs.sum(pair => squared_gap(pair.probability, pair.rained))
 
   var counts = Map<Probability, Row>()
@@ -49,6 +50,7 @@ pub fn reliability_table(pairs: [Pair]) -> List<Row> {
 
     invariant every done in pairs[..at] { counts.has(done.probability) }
     invariant counts.values().sum(row => row.forecasts) == at
+    invariant counts.values().sum(row => row.wet) == pairs[..at].count(done => done.rained)
     invariant counts.values().sum(row_gaps)
       == pairs[..at].sum(done => squared_gap(done.probability, done.rained))
 
@@ -96,7 +98,7 @@ pub spec fn is_group_of(group: Group, rows: [Row]) -> Bool {
 }
 
 pub fn Row.group(self) -> Group {
-  claim is_group_of(result, [self])
+  claim is_group_of(result, [self]) and has_nothing_within(result)
 
   stated: i128 = @probability.units
   Group {
@@ -106,6 +108,20 @@ pub fn Row.group(self) -> Group {
     squared_error: @wet * (certain - stated) * (certain - stated)
       + (@forecasts - @wet) * stated * stated,
   }
+}
+
+pub spec fn has_one_for_each(groups: [Group], rows: [Row]) -> Bool {
+  groups.size == rows.size and every at, group in groups { is_group_of(group, [rows[at]]) }
+}
+
+// Makes each row a group of its own.
+pub fn separate(rows: [Row]) -> List<Group> {
+  claim has_one_for_each(result, rows) and result.all(has_nothing_within)
+  claim result.sum(group => group.forecasts) == rows.sum(row => row.forecasts)
+  claim result.sum(group => group.wet) == rows.sum(row => row.wet)
+  claim result.sum(group => group.squared_error) == rows.sum(row_gaps)
+
+  rows.map(row => row.group())
 }
 
 pub fn Group.plus(self, other: Group) -> Group {
@@ -180,6 +196,31 @@ pub spec fn within_term(group: Group) -> Int {
   spread + (group.stated * (group.stated - 2 * group.wet * 1_000_000)).floor_div(group.forecasts)
 }
 
+// n² (2 (p - m)(o - f) - (p - m)²), added up over a row of the group.
+pub spec fn row_within(row: Row, group: Group) -> Int {
+  above_mean = group.forecasts * row.probability.units - group.stated  // n (p - m)
+  if_wet = (group.forecasts - group.wet) * 1_000_000                   // n (o - f)
+  if_dry = -group.wet * 1_000_000
+  row.wet * (2 * above_mean * if_wet - above_mean * above_mean)
+    + (row.forecasts - row.wet) * (2 * above_mean * if_dry - above_mean * above_mean)
+}
+
+// The short form in `within_term` is the sum over the forecasts, rounded down.
+pub proof fn within_term_is_a_sum(group: Group, rows: [Row]) {
+  require is_group_of(group, rows), group.forecasts >= 1
+
+  spec square = group.forecasts * group.forecasts
+  claim 0 <= rows.sum(row => row_within(row, group)) - square * within_term(group) < square
+
+  within_expands(rows, group)
+  n = group.forecasts
+  cross = group.stated * (group.stated - 2 * group.wet * 1_000_000)
+  prove rows.sum(row => row_within(row, group))
+    == square * (group.wet * 1_000_000_000_000 - group.squared_error) + n * cross
+  prove rows.sum(row => row_within(row, group)) - square * within_term(group)
+    == n * cross.floor_mod(n)
+}
+
 // N b (1 - b), for all N forecasts
 pub spec fn uncertainty_term(all_forecasts: Int, all_wet: Int) -> Int {
   if all_forecasts < 1 { return 0 }
@@ -202,19 +243,53 @@ pub spec fn are_parts_of(scores: Scores, groups: [Group]) -> Bool {
     and is_near_mean(scores.uncertainty, uncertainty_term(forecasts, wet), forecasts)
 }
 
+// Says that resolution is the sum of its shares, before they're rounded. Both have terms that were
+// rounded down, so it allows two trillionths more than `is_near_mean` does.
+pub spec fn has_both_shares(scores: Scores, groups: [Group]) -> Bool {
+  forecasts = groups.sum(group => group.forecasts)
+  wet = groups.sum(group => group.wet)
+  shares = groups.sum(group => resolution_term(group, forecasts, wet)) + groups.sum(within_term)
+  -50_000_003 * forecasts
+    <= scores.resolution.units * 100_000_000 * forecasts - shares
+    <= 50_000_003 * forecasts
+}
+
+// Says that the squared error is just what it would be if every forecast stated the group's mean.
+pub spec fn has_nothing_within(group: Group) -> Bool {
+  group.forecasts >= 1
+    and group.forecasts * (group.squared_error - group.wet * 1_000_000_000_000)
+      == group.stated * (group.stated - 2 * group.wet * 1_000_000)
+}
+
+// Says that the Brier score and uncertainty come from the totals alone, however they're grouped.
+pub spec fn follows_totals(scores: Scores, forecasts: Int, wet: Int, squared_error: Int) -> Bool {
+  forecasts >= 1
+    and is_mean(scores.brier, squared_error, forecasts)
+    and is_mean(
+      scores.uncertainty,
+      wet * 1_000_000_000_000 - wet * wet * 1_000_000_000_000 / forecasts,
+      forecasts,
+    )
+}
+
 // Returns none if there's nothing to score.
 pub fn decompose(groups: [Group]) -> Scores? {
   claim (result is none) == groups.all(group => group.forecasts == 0)
   claim if result is some(scores) {
-    is_mean(
-      scores.brier,
-      groups.sum(group => group.squared_error),
+    follows_totals(
+      scores,
       groups.sum(group => group.forecasts),
+      groups.sum(group => group.wet),
+      groups.sum(group => group.squared_error),
     )
   }
 
   claim if result is some(scores) { adds_up(scores) }
   claim if result is some(scores) { are_parts_of(scores, groups) }
+  claim if result is some(scores) { has_both_shares(scores, groups) }
+  claim if result is some(scores) and groups.all(has_nothing_within) {
+    scores.resolution == scores.between_groups
+  }
 
   var all = Group {}, miscalibration: i128 = 0, squared_frequency: i128 = 0
   for at, group in groups {
@@ -226,6 +301,13 @@ pub fn decompose(groups: [Group]) -> Scores? {
     // Resolution's lemma starts from this sum.
     invariant squared_frequency == groups[..at].sum(frequency_term)
 
+    spec within_so_far =
+      miscalibration - squared_frequency + all.wet * certain * certain - all.squared_error
+
+    invariant 0 <= within_so_far - groups[..at].sum(within_term) <= all.forecasts
+    invariant if groups.all(has_nothing_within) { within_so_far == 0 }
+
+    proof within_is_a_difference(group)
     all = all.plus(group)
     if group.forecasts == 0 { continue }
     miscalibration += group.miscalibration()

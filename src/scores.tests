@@ -2,7 +2,7 @@ fn row(probability: Probability, forecasts: Int, wet: Int) -> Row {
   Row { probability, forecasts, wet }
 }
 
-fn score_rows(rows: [Row]) -> Scores? { decompose(rows.map(each => each.group())) }
+fn score_rows(rows: [Row]) -> Scores? { decompose(separate(rows)) }
 
 // These are for rows that are each a group, so all the resolution is between them.
 fn scores(brier: Score, reliability: Score, resolution: Score, uncertainty: Score) -> Scores {

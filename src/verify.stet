@@ -5,7 +5,7 @@ import ./archive { Archive }
 import ./bins { Bin, Binning }
 import ./gauge { Amount, Exclusion, Gauge, Outcome }
 import ./periods { Period }
-import ./scores { Pair, Probability, Row, Scores }
+import ./scores { Group, Pair, Probability, Row, Scores }
 
 // A forecast, and what the gauge says of its window.
 pub data Case {
@@ -100,6 +100,7 @@ spec fn are_pairs_of(pairs: [Pair], cases: [Case], stated: Probability) -> Bool 
 fn scored_pairs(cases: [Case]) -> List<Pair> {
   claim every stated: Probability { are_pairs_of(result, cases, stated) }
   claim result.size == cases.count(case => case.outcome is :wet | :dry)
+  claim result.count(pair => pair.rained) == cases.count(case => case.outcome is :wet)
   claim result.sum(pair => scores.squared_gap(pair.probability, pair.rained)) == cases.sum(case_gap)
 
   var pairs = List<Pair>()
@@ -155,15 +156,27 @@ pub spec fn is_table_of(rows: [Row], cases: [Case]) -> Bool {
     }
 }
 
+// Without bins, each row is a group of its own, and all the resolution is between them.
+pub spec fn are_parts_of_rows(parts: Scores, rows: [Row]) -> Bool {
+  parts.resolution == parts.between_groups and any groups: List<Group> {
+    scores.has_one_for_each(groups, rows) and scores.are_parts_of(parts, groups)
+  }
+}
+
 pub spec fn are_scores_of(found: LeadResult, cases: [Case]) -> Bool {
   parts = found.scores else return cases.all(case => case.outcome is :excluded(_))
   scored = cases.count(case => case.outcome is :wet | :dry)
-  scores.is_mean(parts.brier, cases.sum(case_gap), scored)
+  scores.follows_totals(
+    parts,
+    scored,
+    cases.count(case => case.outcome is :wet),
+    cases.sum(case_gap),
+  )
     and scores.adds_up(parts)
     and match found.bins {
       some(binned) => scores.are_parts_of(parts, binned.map(bin => bin.group))
-      none => scores.are_parts_of(parts, found.rows.map(row => row.group()))
-        and parts.resolution == parts.between_groups
+        and scores.has_both_shares(parts, binned.map(bin => bin.group))
+      none => are_parts_of_rows(parts, found.rows)
     }
 }
 
@@ -180,9 +193,18 @@ pub spec fn are_lengths_of(lengths: [Duration], cases: [Case]) -> Bool {
   }
 }
 
-pub spec fn is_result_of(found: LeadResult, cases: [Case]) -> Bool {
+// Says that there are bins just if the user asked for them, and that they have the table's rows.
+pub spec fn is_binned_by(found: LeadResult, binning: Binning?) -> Bool {
+  chosen = binning else return found.bins is none
+  found.bins is some(binned)
+    and bins.are_bins_of(binned, chosen, found.rows)
+    and bins.count_each_once(binned, found.rows)
+}
+
+pub spec fn is_result_of(found: LeadResult, cases: [Case], binning: Binning?) -> Bool {
   opaque
   is_table_of(found.rows, cases)
+    and is_binned_by(found, binning)
     and are_scores_of(found, cases)
     and is_tally_of(found.exclusions, cases)
     and are_lengths_of(found.window_lengths, cases)
@@ -190,17 +212,23 @@ pub spec fn is_result_of(found: LeadResult, cases: [Case]) -> Bool {
 
 fn score_lead(lead: Duration, cases: [Case], binning: Binning?) -> LeadResult {
   claim result.lead == lead
-  claim is_result_of(result, cases)
+  claim is_result_of(result, cases, binning)
   claim result.exclusions.size == cases.count(case => case.outcome is :excluded(_))
   claim result.rows.sum(row => row.forecasts) + result.exclusions.size == cases.size
   claim (result.scores is none) == cases.all(case => case.outcome is :excluded(_))
 
   rows = scores.reliability_table(scored_pairs(cases))
+  prove is_table_of(rows, cases)
   binned = binning.map(chosen => chosen.apply(rows))
   groups = match binned {
     some(filled) => filled.map(bin => bin.group)
-    none => rows.map(row => row.group())
+    none => scores.separate(rows)
   }
+
+  prove groups.sum(group => group.forecasts) == rows.sum(row => row.forecasts)
+  prove groups.sum(group => group.wet) == rows.sum(row => row.wet)
+  prove groups.sum(group => group.squared_error) == rows.sum(scores.row_gaps)
+  prove groups.all(group => group.forecasts == 0) == (groups.sum(group => group.forecasts) == 0)
 
   LeadResult {
     lead,
@@ -212,20 +240,37 @@ fn score_lead(lead: Duration, cases: [Case], binning: Binning?) -> LeadResult {
   }
 }
 
+// Any two results for the same forecasts agree on these, whatever bins each has or lacks.
+pub proof fn bins_change_no_total(
+  first: LeadResult,
+  second: LeadResult,
+  cases: [Case],
+  first_binning: Binning?,
+  second_binning: Binning?,
+) {
+  require is_result_of(first, cases, first_binning), is_result_of(second, cases, second_binning)
+  claim first.scores?.brier == second.scores?.brier
+  claim first.scores?.uncertainty == second.scores?.uncertainty
+  claim every reason: Exclusion {
+    first.exclusions.count(each => each == reason)
+      == second.exclusions.count(each => each == reason)
+  }
+}
+
 // Says that there's one result for each lead time, shortest first, from just that lead's cases.
-pub spec fn are_results_of(results: [LeadResult], cases: [Case]) -> Bool {
+pub spec fn are_results_of(results: [LeadResult], cases: [Case], binning: Binning?) -> Bool {
   (every j in 0..results.size {
     every i in 0..j { results[i].lead < results[j].lead }
   })
     and (every case in cases { results.any(each => each.lead == case.lead) })
     and every each in results {
       cases.any(case => case.lead == each.lead)
-        and is_result_of(each, cases.filter(case => case.lead == each.lead))
+        and is_result_of(each, cases.filter(case => case.lead == each.lead), binning)
     }
 }
 
 fn score_leads(cases: [Case], binning: Binning?) -> List<LeadResult> {
-  claim are_results_of(result, cases)
+  claim are_results_of(result, cases, binning)
   claim every each in result {
     each.rows.sum(row => row.forecasts) + each.exclusions.size
       == cases.count(case => case.lead == each.lead)
@@ -237,7 +282,7 @@ fn score_leads(cases: [Case], binning: Binning?) -> List<LeadResult> {
     invariant every each in results {
       groups.has(each.lead)
         and not _rest.has(each.lead)
-        and is_result_of(each, cases.filter(case => case.lead == each.lead))
+        and is_result_of(each, cases.filter(case => case.lead == each.lead), binning)
     }
 
     results.push(score_lead(lead, group, binning))
@@ -268,7 +313,7 @@ pub spec fn scores_only_measured(results: [LeadResult], archive: Archive) -> Boo
 }
 
 pub fn by_lead(archive: Archive, threshold: Amount, binning: Binning?) -> List<LeadResult> {
-  claim are_results_of(result, cases_of(archive, threshold))
+  claim are_results_of(result, cases_of(archive, threshold), binning)
   claim scores_only_measured(result, archive)
   claim every target, _ in archive.forecasts { result.any(each => each.lead == target.lead) }
   claim every each in result {
@@ -277,7 +322,7 @@ pub fn by_lead(archive: Archive, threshold: Amount, binning: Binning?) -> List<L
   }
 
   results = score_leads(judge(archive, threshold), binning)
-  proof results_were_measured(results, archive, threshold)
+  proof results_were_measured(results, archive, threshold, binning)
   results
 }
 

@@ -1,5 +1,5 @@
 // The lemmas behind the three parts. The code takes each variance as a mean square less a squared
-// mean, and these show that it's the textbook's, to within a trillionth for each group.
+// mean, and these show that it's the textbook's, to within a trillionth for each forecast.
 part of scores
 
 // n f², in trillionths and rounded down.
@@ -19,9 +19,10 @@ proof fn group_expands(group: Group, forecasts: Int, wet: Int) {
   spec square = forecasts * forecasts
   spec lost = square * (resolution_term(group, forecasts, wet) - frequency_term(group))
     - cross_terms(group.forecasts, group.wet, forecasts, wet)
-  claim -square <= lost <= square
+  claim -square * group.forecasts <= lost <= square * group.forecasts
 
   n = group.forecasts
+  if n == 0 { return }
   term = resolution_term(group, forecasts, wet)
   gap = (group.wet * forecasts - wet * n) * 1_000_000
   rain = (group.wet * 1_000_000) * (group.wet * 1_000_000)
@@ -45,7 +46,8 @@ proof fn groups_expand(groups: [Group], forecasts: Int, wet: Int) {
       forecasts,
       wet,
     )
-  claim -square * groups.size <= lost <= square * groups.size
+  spec count = groups.sum(group => group.forecasts)
+  claim -square * count <= lost <= square * count
 
   if groups.last() is some(last) {
     groups_expand(groups[..groups.size - 1], forecasts, wet)
@@ -69,17 +71,53 @@ proof fn resolution_is_a_variance(
 
   spec lost = groups.sum(group => resolution_term(group, forecasts, wet))
     - (groups.sum(frequency_term) - squared_base_rate)
-  claim -groups.size <= lost <= groups.size
+  claim -forecasts <= lost <= forecasts
 
   groups_expand(groups, forecasts, wet)
   scaled = forecasts * (lost - squared_base_rate) + wet * wet * 1_000_000_000_000
-  prove -forecasts * forecasts * groups.size
+  prove -forecasts * forecasts * forecasts
     <= forecasts * scaled
-    <= forecasts * forecasts * groups.size
+    <= forecasts * forecasts * forecasts
 }
 
 proof fn uncertainty_is_a_variance(forecasts: Int, wet: Int, squared_base_rate: Int) {
   require forecasts >= 1, 0 <= wet <= forecasts
   require is_squared_base_rate(squared_base_rate, forecasts, wet)
   claim 0 <= wet * 1_000_000_000_000 - squared_base_rate - uncertainty_term(forecasts, wet) <= 1
+}
+
+proof fn within_is_a_difference(group: Group) {
+  spec within = reliability_term(group)
+    - frequency_term(group)
+    + group.wet * 1_000_000_000_000
+    - group.squared_error
+  claim 0 <= within - within_term(group) <= min(group.forecasts, 1)
+  claim if has_nothing_within(group) { within == 0 }
+
+  n = group.forecasts
+  if n == 0 { return }
+  rain = group.wet * 1_000_000
+  cross = group.stated * (group.stated - 2 * rain)
+  gap = group.stated - rain
+  prove gap * gap == cross + rain * rain
+  prove n * reliability_term(group) <= gap * gap < n * (reliability_term(group) + 1)
+  prove n * reliability_term(group) <= cross + rain * rain < n * (reliability_term(group) + 1)
+  prove n * frequency_term(group) <= rain * rain < n * (frequency_term(group) + 1)
+  prove n * cross.floor_div(n) <= cross < n * (cross.floor_div(n) + 1)
+  lost = reliability_term(group) - frequency_term(group) - cross.floor_div(n)
+  prove -n < n * lost < 2 * n
+}
+
+// This holds for any group, since the rows' own totals stand in for the group's.
+proof fn within_expands(rows: [Row], group: Group) {
+  spec n = group.forecasts
+  spec rain = group.wet * 1_000_000
+  spec wet = rows.sum(row => row.wet) * 1_000_000
+  spec stated = rows.sum(row => row.forecasts * row.probability.units)
+  claim rows.sum(row => row_within(row, group))
+    == n * n * (wet * 1_000_000 - rows.sum(row_gaps))
+      + 2 * n * (stated * (group.stated - rain) - group.stated * wet)
+      + rows.sum(row => row.forecasts) * group.stated * (2 * rain - group.stated)
+
+  if rows.last() is some(last) { within_expands(rows[..rows.size - 1], group) }
 }

@@ -21,8 +21,13 @@ proof fn scored_cases_were_measured(
   }
 }
 
-proof fn results_were_measured(results: [LeadResult], archive: Archive, threshold: Amount) {
-  require are_results_of(results, cases_of(archive, threshold))
+proof fn results_were_measured(
+  results: [LeadResult],
+  archive: Archive,
+  threshold: Amount,
+  binning: Binning?,
+) {
+  require are_results_of(results, cases_of(archive, threshold), binning)
   claim scores_only_measured(results, archive)
 
   prove every each in results {
