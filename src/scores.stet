@@ -215,8 +215,6 @@ pub proof fn within_term_is_a_sum(group: Group, rows: [Row]) {
   within_expands(rows, group)
   n = group.forecasts
   cross = group.stated * (group.stated - 2 * group.wet * 1_000_000)
-  prove rows.sum(row => row_within(row, group))
-    == square * (group.wet * 1_000_000_000_000 - group.squared_error) + n * cross
   prove rows.sum(row => row_within(row, group)) - square * within_term(group)
     == n * cross.floor_mod(n)
 }
@@ -294,7 +292,6 @@ pub fn decompose(groups: [Group]) -> Scores? {
   var all = Group {}, miscalibration: i128 = 0, squared_frequency: i128 = 0
   for at, group in groups {
     invariant all.forecasts == groups[..at].sum(done => done.forecasts)
-    invariant all.wet == groups[..at].sum(done => done.wet)
     invariant all.squared_error == groups[..at].sum(done => done.squared_error)
     invariant miscalibration == groups[..at].sum(reliability_term)
 

@@ -41,8 +41,6 @@ proof fn stays_unsplittable(bin: Bin, short: Bin, binning: Binning, rows: [Row])
 
   prove every edge in binning.edges.values {
     if short.from <= edge < short.to { count_held(rows, edge, short.to) < binning.min_count }
-  } by {
-    held_splits(rows, short.from, edge, short.to)
   }
 }
 
@@ -73,7 +71,6 @@ proof fn all_are_counted(bins: [Bin], rows: [Row]) {
   claim count_each_once(bins, rows)
 
   totals_are_kept(bins, 1, rows)
-  prove rows_held(rows, 0, 1) == rows
   prove every stated: Probability { bins.count(bin => holds(bin.from, bin.to, stated)) == 1 } by {
     one_bin_holds(bins, 1, stated)
   }

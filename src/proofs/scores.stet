@@ -74,10 +74,6 @@ proof fn resolution_is_a_variance(
   claim -forecasts <= lost <= forecasts
 
   groups_expand(groups, forecasts, wet)
-  scaled = forecasts * (lost - squared_base_rate) + wet * wet * 1_000_000_000_000
-  prove -forecasts * forecasts * forecasts
-    <= forecasts * scaled
-    <= forecasts * forecasts * forecasts
 }
 
 proof fn uncertainty_is_a_variance(forecasts: Int, wet: Int, squared_base_rate: Int) {
@@ -97,15 +93,9 @@ proof fn within_is_a_difference(group: Group) {
   n = group.forecasts
   if n == 0 { return }
   rain = group.wet * 1_000_000
-  cross = group.stated * (group.stated - 2 * rain)
   gap = group.stated - rain
-  prove gap * gap == cross + rain * rain
   prove n * reliability_term(group) <= gap * gap < n * (reliability_term(group) + 1)
-  prove n * reliability_term(group) <= cross + rain * rain < n * (reliability_term(group) + 1)
   prove n * frequency_term(group) <= rain * rain < n * (frequency_term(group) + 1)
-  prove n * cross.floor_div(n) <= cross < n * (cross.floor_div(n) + 1)
-  lost = reliability_term(group) - frequency_term(group) - cross.floor_div(n)
-  prove -n < n * lost < 2 * n
 }
 
 // This holds for any group, since the rows' own totals stand in for the group's.
