@@ -132,10 +132,10 @@ These hold for every run that finishes.
 - Every reading in every file is checked against all the codes, and no amount that's stored equals one.
 
 **The results that the report is made from,** for the forecasts and readings that were read, and the
-threshold that was given
+threshold and bins that were given
 
-- A missing observation never passes for dry weather. No row of a reliability table counts more
-  forecasts than had every instant of their window measured at their own station.
+- A missing observation never passes for dry weather. No probability is scored for more forecasts
+  than had every instant of their window measured at their own station.
 - No window is scored dry when readings inside it, with no time counted twice, measured enough to
   count as rain. Nor does a gauge ever call a window dry and a part of it wet.
 - A forecast is wet exactly when measured readings from its own station fit its window end to end,
@@ -150,18 +150,31 @@ threshold that was given
 - Each lead time has one result, shortest first. Its scored and excluded forecasts add up to those
   that have that lead time, and each excluded one is kept with its own reason.
 - A lead time's reliability table counts just its wet and dry outcomes, with one row for each stated
-  probability. Excluded forecasts never reach the table or the scores.
+  probability unless there are bins. Excluded forecasts never reach the table or the scores.
 - The Brier score is the mean squared gap between probability and outcome, rounded to four places.
 - Reliability, resolution and uncertainty each follow their own textbook formula, to the nearest
-  fourth place, give or take two trillionths before rounding.
-- After rounding, reliability minus resolution plus uncertainty is within 0.0001 of the Brier score.
+  fourth place, give or take two trillionths before rounding. With bins, reliability and the two shares
+  of resolution follow the formulas above just as closely, and resolution is the sum of the shares,
+  give or take five trillionths before rounding.
+- After rounding, reliability minus resolution plus uncertainty is within 0.0001 of the Brier score,
+  with bins or without.
+
+**The bins**
+
+- Edges start at 0, rise strictly and end at 1. Those of even bins are rounded to the nearest millionth.
+- Every scored forecast is counted in exactly one bin, the one whose edges hold its probability.
+- Bins never change the Brier score, uncertainty or the number of exclusions for any reason.
+- With `--min-count K`, no bin has fewer than K scored forecasts, unless it's its lead time's only bin.
+  Each bin but the last ends at the first given edge where it has K, and no given edge would split the
+  last into two that each have K. Without that option, the bins have just the given edges.
 
 **The report**
 
 - Apart from its help, the command prints just one report, which is made from those results.
 - The stations that have forecasts but no readings are all found. The report leaves out none of its
   parts: the summary, a section for every lead time, and a line for each of those stations.
-- A row's frequency is worked out as its wet share, rounded to four places.
+- A frequency is worked out as a wet share, and a bin's mean as its mean probability. Both are
+  rounded to four places.
 
 ## What's only tested
 
@@ -169,17 +182,18 @@ The proofs start at the values that cells are read as, and stop at the parts of 
 
 - That good files are accepted, which kind a header makes a file, which cell is taken for each column,
   and that a refusal points to the right line and has the right exit code.
-- Reading times, lengths of time and the codes on the command line, and reading a number that's larger
-  or has more places.
+- Reading times and lengths of time, reading the codes, the bins and K from the command line, and
+  reading a number that's larger or has more places.
 - That a whole report with named codes is the one that `NA` would give. Each cell is proved to be
   stored as `NA` would be.
 - That nothing changes a forecast or a reading between its row and the end of loading. Only their
   number is proved over that stretch.
 - What the parts of the report say: which number goes in which column, the count that's printed for
-  each reason, the threshold and station names that are shown, and the wording.
+  each reason, the threshold, edges and station names that are shown, minus signs, and the wording.
 
-A test in src/main.tests runs the command on generated files, and compares its report with a plain
+Tests in src/main.tests run the command on generated files, and compare its report with a plain
 model's. test/season.py checks all the numbers in a season's report against exact fractions, and
-test/speed.py checks the time per row on several shapes of large input. Both need Python 3.
+test/speed.py checks the time per row on several shapes of large input. Both need Python 3. Each of
+these runs with bins and without.
 
 Overflow isn't ruled out by proof. It's checked at run time, and would stop the run.
