@@ -1,13 +1,17 @@
 # Notes
 
 ## Open questions about the spec
-None.
+- What if a forecast is listed again with a different probability, as after a correction? The ticket
+  on repeats doesn't say. It still stops the run, at the later row. Keeping either one would be a
+  guess (rule 7), and would make the scores depend on the order of the files. Keeping both would count
+  one forecast twice (rule 3).
 
 ## Rules that must always hold
 1. A forecast is scored only when readings from its own station cover its exact window, with no gap
    and no overhang. If they do, and they agree on whether it rained, it is scored.
 2. A missing observation never passes for dry weather, and no rain is counted twice.
-3. Every forecast is counted once, under its own lead time: either scored, or excluded and tallied.
+3. Every forecast is counted once, however often it's listed, under its own lead time: either scored,
+   or excluded and tallied.
 4. The reliability table shows how often each stated probability was scored, or with `--bins` each
    bin, and how often it rained.
 5. The Brier score is the mean squared gap between probability and outcome.
@@ -21,6 +25,9 @@ None.
 12. Bins never change the Brier score, uncertainty or an exclusion, and rule 6 holds with them too.
 13. With `--min-count K`, no bin has fewer than K scored forecasts, unless it's its lead time's only
     bin.
+14. Giving a file twice gives just the report that giving it once does.
+15. Only a repeat is merged. Forecasts that differ in station, time of issue, lead or window are
+    separate, even if they cover the same hours.
 
 ## Other rules that a user would notice
 - A total that equals the threshold is rain, as in "0.2 mm or more".
@@ -28,8 +35,8 @@ None.
 - A gauge's readings may overlap, as hourly amounts and daily totals do. Any run of measured readings
   that fits the window exactly will do. If one run says wet and another says dry, the forecast is
   excluded as a conflict.
-- A forecast that repeats another's station, time of issue, lead and window stops the run, even with
-  the same probability. Repeated readings are harmless.
+- A repeated forecast's values are compared once they're read and rounded, so `0.7999999999999999`
+  repeats `0.8`. Two different probabilities stop the run even if the forecast would be excluded.
 - Station names have to match exactly, apart from spaces around them. Column names ignore case.
 - A header that repeats a column that's read stops the run. Other columns may share a name.
 - A station with forecasts but no readings is named at the end of the report, and its forecasts are
