@@ -137,8 +137,14 @@ fn Archive.add_forecast(edit self, row: Row) {
   if end.ms() > time.max_millis { fail bad_row(row, "the window ends after the year 9999") }
 
   target = Target { station, lead, window: Period { start, end } }
-  if @forecasts.put(target, probability) is not none {
-    fail bad_row(row, "an earlier forecast has the same station, time of issue, lead and window")
+
+  // A repeat is harmless, but to choose between two probabilities would be a guess.
+  if @forecasts.get_or_insert(target, probability) != probability {
+    fail bad_row(
+      row,
+      "an earlier forecast has the same station, time of issue, lead and window, "
+        + "but a different probability",
+    )
   }
 }
 

@@ -111,13 +111,40 @@ test "a row that's cut short isn't taken for a missing reading" {
   expect refusal(["{reading_header}Kew,2026-03-01T00:00Z,2026-03-01T06:00Z\n"]).starts_with("2: ")
 }
 
-test "a forecast can't be given twice, however it's spelled" {
-  first = "{forecast_header}Kew,2026-03-01T00:00Z,24,6,0.3\n"
-  expect refusal([first, "{forecast_header}Kew,2026-03-01T01:00+01:00,1d,6,0.4\n"])
-    == "2: an earlier forecast has the same station, time of issue, lead and window"
-  other =
-    each("Ayr,2026-03-01T00:00Z,24,6", "Kew,2026-03-01T12:00Z,12,6", "Kew,2026-03-01T00:00Z,24,3")
-  expect load([first, "{forecast_header}{other},0.3\n"]).forecasts.size == 2
+const kew_forecast: Text = "{forecast_header}Kew,2026-03-01T00:00Z,24,6,0.3\n"
+
+test "a forecast that's listed again is kept once, however it's spelled" {
+  again = each(
+    "Kew,2026-03-01T00:00Z,24,6,0.3",
+    " Kew ,2026-03-01T01:00+01:00,1d,360m,0.30",
+    "\"Kew\",2026-02-28T16:00:00-08:00,24.0,0.25d,3e-1",
+    "Kew,2026-03-01T00:00Z,23.999999999999996,6,0.30000000000000004",
+  )
+  once = load([kew_forecast]).forecasts
+  expect load(["{kew_forecast}{again}\n"]).forecasts == once
+  expect load([kew_forecast, "{forecast_header}{again}\n"]).forecasts == once
+}
+
+test "a forecast can't be given two probabilities, however it's spelled" {
+  probability = each("0.4", "0.300001", "0")
+  again = "Kew,2026-03-01T01:00+01:00,1d,6,{probability}\n"
+  message = "an earlier forecast has the same station, time of issue, lead and window, "
+    + "but a different probability"
+  expect refusal([kew_forecast, "{forecast_header}{again}"]) == "2: {message}"
+  expect refusal(["{forecast_header}{again}", kew_forecast]) == "2: {message}"
+  expect refusal(["{kew_forecast}Kew,2026-03-01T00:00Z,24,6,0.3\n{again}"]) == "4: {message}"
+}
+
+test "forecasts that differ in station, time of issue, lead or window are separate" {
+  other = each(
+    "Ayr,2026-03-01T00:00Z,24,6",
+    "kew,2026-03-01T00:00Z,24,6",
+    "Kew,2026-03-01T00:00+01:00,24,6",
+    "Kew,2026-03-01T00:00Z,48,6",
+    "Kew,2026-03-01T12:00Z,12,6",  // the same hours
+    "Kew,2026-03-01T00:00Z,24,3",
+  )
+  expect load([kew_forecast, "{forecast_header}{other},0.3\n"]).forecasts.size == 2
 }
 
 test "a damaged file is read or refused, and never panics" (position: u16, new_byte: u8?) {

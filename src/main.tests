@@ -126,6 +126,27 @@ fn with_rows(forecasts: [Str], readings: [Str], scene: fn()) {
   })
 }
 
+// A report where 0.2 counts as rain.
+fn whole_report(summary: Str, sections: Str, options: Str = "") -> Text {
+  bins_legend = if options.contains("--bins") {
+    "\nA bin includes its From but not its To, and the last also includes 1."
+  } else {
+    ""
+  }
+
+  """
+    Rain is a total of 0.2 or more in a forecast's window.
+
+    {summary}
+
+    Brier = reliability - resolution + uncertainty, apart from rounding.
+    Lower is better for Brier and reliability, and higher is better for resolution.{bins_legend}
+
+    {sections}
+
+    """
+}
+
 // Runs the command on these rows, where 0.2 counts as rain, and checks its whole report.
 fn expect_report(
   forecasts: [Str],
@@ -134,26 +155,9 @@ fn expect_report(
   sections: Str,
   options: Str = "",
 ) {
-  bins_legend = if options.contains("--bins") {
-    "\nA bin includes its From but not its To, and the last also includes 1."
-  } else {
-    ""
-  }
-
   with_rows(forecasts, readings, () => {
-    stdout = """
-      Rain is a total of 0.2 or more in a forecast's window.
-
-      {summary}
-
-      Brier = reliability - resolution + uncertainty, apart from rounding.
-      Lower is better for Brier and reliability, and higher is better for resolution.{bins_legend}
-
-      {sections}
-
-      """
     expect run_command("--threshold 0.2 {options} forecasts.csv readings.csv")
-      == CommandResult { stdout }
+      == CommandResult { stdout: whole_report(summary, sections, options) }
   })
 }
 
@@ -695,6 +699,160 @@ test "a least count has to be 1 or more, and needs bins, and the help has it" wi
     expect run_command("--threshold 0.2 --min-count 2 forecasts.csv readings.csv")
       == stopped(2, "--min-count needs --bins (see --help)")
     expect run_command("--help").stdout.contains("--min-count K")
+  })
+}
+
+test "a forecast that's listed three times counts once" with scenarios {
+  forecasts = [
+    "Kew,2026-03-01T06:00Z,24,12,0.8",
+    "Kew,2026-03-02T06:00Z,24,12,0.3",
+    "Kew,2026-03-01T06:00Z,24,12,0.8",
+    "Kew,2026-03-01T06:00Z,24,12,0.8",
+  ]
+  readings = [
+    "Kew,2026-03-02T06:00Z,2026-03-02T18:00Z,1.0",
+    "Kew,2026-03-03T06:00Z,2026-03-03T18:00Z,0",
+  ]
+  summary = """
+    Lead  Scored  Excluded   Brier  Reliability  Resolution  Uncertainty
+     24h       2         0  0.0650       0.0650      0.2500       0.2500
+    """
+  section = """
+    Lead 24h (windows of 12h)
+    Probability  Scored  Rained  Frequency
+           0.30       1       0     0.0000
+           0.80       1       1     1.0000
+    """
+  expect_report(forecasts, readings, summary, section)
+}
+
+test "downloads may overlap, whatever their spelling and their other columns" with scenarios {
+  february = """
+    station,issued,lead,window,probability,downloaded
+    Kew,2026-02-28T06:00Z,24,12,0.1,2026-03-02
+    Kew,2026-03-01T06:00Z,24,12,0.7,2026-03-02
+    """
+  march = """
+    downloaded,probability,window,lead,issued,station
+    2026-04-02,0.70,720m,1d,2026-03-01T07:00+01:00,Kew
+    2026-04-02,0.70,720m,1d,2026-03-02T07:00+01:00,Kew
+    """
+  readings = [
+    "Kew,2026-03-01T06:00Z,2026-03-01T18:00Z,0",
+    "Kew,2026-03-02T06:00Z,2026-03-02T18:00Z,2.4",
+    "Kew,2026-03-03T06:00Z,2026-03-03T18:00Z,0.1",
+  ]
+  summary = """
+    Lead  Scored  Excluded   Brier  Reliability  Resolution  Uncertainty
+     24h       3         0  0.1967       0.0300      0.0556       0.2222
+    """
+  section = """
+    Lead 24h (windows of 12h)
+    Probability  Scored  Rained  Frequency
+           0.10       1       0     0.0000
+           0.70       2       1     0.5000
+    """
+  with_rows([], readings, () => {
+    write_file("february.csv", february)
+    write_file("march.csv", march)
+    expect run_command("--threshold 0.2 february.csv readings.csv march.csv")
+      == CommandResult { stdout: whole_report(summary, section) }
+  })
+}
+
+test "files that are given twice have each exclusion counted once" with scenarios {
+  forecasts = [
+    "Kew,2026-03-01T06:00Z,24,12,0.4",
+    "Kew,2026-03-02T06:00Z,24,12,0.9",
+    "Lille,2026-03-01T06:00Z,24,12,0.5",
+  ]
+  readings = [
+    "Kew,2026-03-02T06:00Z,2026-03-02T18:00Z,0.1",
+    "Kew,2026-03-03T06:00Z,2026-03-03T18:00Z,NA",
+  ]
+  summary = """
+    Lead  Scored  Excluded   Brier  Reliability  Resolution  Uncertainty
+     24h       1         2  0.1600       0.1600      0.0000       0.0000
+    """
+  sections = """
+    Lead 24h (windows of 12h)
+    Probability  Scored  Rained  Frequency
+           0.40       1       0     0.0000
+    Excluded 1 (gap): no reading is listed for some or all of the window
+    Excluded 1 (missing): a reading in the window is marked as missing
+
+    Stations with forecasts but no readings:
+      Lille
+    """
+  expect_report(forecasts, readings, summary, sections, "forecasts.csv readings.csv")
+}
+
+test "forecasts for the same hours aren't taken for repeats" with scenarios {
+  forecasts = [
+    "Kew,2026-03-02T06:00Z,24,12,0.6",
+    "Lille,2026-03-02T06:00Z,24,12,0.6",
+    "Kew,2026-03-01T06:00Z,48,12,0.6",
+    "Kew,2026-03-02T06:00Z,24,6,0.6",
+    "Kew,2026-03-01T06:00Z,24,12,0.6",
+    "Kew,2026-03-02T06:00Z,24,12,0.6",  // the only repeat
+  ]
+  readings = [
+    "Kew,2026-03-02T06:00Z,2026-03-02T18:00Z,0",
+    "Kew,2026-03-03T06:00Z,2026-03-03T12:00Z,0",
+    "Kew,2026-03-03T12:00Z,2026-03-03T18:00Z,3",
+    "Lille,2026-03-03T06:00Z,2026-03-03T18:00Z,0.2",
+  ]
+  summary = """
+    Lead  Scored  Excluded   Brier  Reliability  Resolution  Uncertainty
+     24h       4         0  0.2600       0.0100      0.0000       0.2500
+     48h       1         0  0.1600       0.1600      0.0000       0.0000
+    """
+  sections = """
+    Lead 24h (windows of 6h, 12h)
+    Probability  Scored  Rained  Frequency
+           0.60       4       2     0.5000
+
+    Lead 48h (windows of 12h)
+    Probability  Scored  Rained  Frequency
+           0.60       1       1     1.0000
+    """
+  expect_report(forecasts, readings, summary, sections)
+}
+
+test "a repeat doesn't help a bin to reach its least count" with scenarios {
+  forecasts = [
+    "Kew,2026-03-01T06:00Z,24,12,0.2",
+    "Kew,2026-03-01T06:00Z,24,12,0.2",
+    "Kew,2026-03-02T06:00Z,24,12,0.6",
+    "Kew,2026-03-03T06:00Z,24,12,0.7",
+  ]
+  readings = [
+    "Kew,2026-03-02T06:00Z,2026-03-02T18:00Z,0",
+    "Kew,2026-03-03T06:00Z,2026-03-03T18:00Z,1",
+    "Kew,2026-03-04T06:00Z,2026-03-04T18:00Z,5",
+  ]
+  summary = """
+    Lead  Scored  Excluded   Brier  Reliability  Resolution  Uncertainty
+     24h       3         0  0.0967       0.0278      0.1533       0.2222
+    """
+  section = """
+    Lead 24h (windows of 12h)
+    From    To  Scored    Mean  Rained  Frequency
+    0.00  1.00       3  0.5000       2     0.6667
+    Resolution is 0.0000 between bins and 0.1533 within them.
+    """
+  expect_report(forecasts, readings, summary, section, "--bins 2 --min-count 2")
+}
+
+test "a bad row below a repeat is pointed out by its true line" with scenarios {
+  forecasts = [
+    "Kew,2026-03-01T06:00Z,24,12,0.8",
+    "Kew,2026-03-01T06:00Z,24,12,0.8",
+    "Kew,2026-03-02T06:00Z,24,12,1.5",
+  ]
+  with_rows(forecasts, ["Kew,2026-03-02T06:00Z,2026-03-02T18:00Z,1.0"], () => {
+    expect run_command("--threshold 0.2 forecasts.csv readings.csv")
+      == stopped(1, `forecasts.csv:4: probability is "1.5": expected a probability from 0 to 1`)
   })
 }
 
