@@ -1111,34 +1111,43 @@ fn fits(line: Str, model: Str) -> Bool {
   words.size == choices.size and every at in 0..words.size { choices[at].split('|').has(words[at]) }
 }
 
-// A repeated forecast stops the run, so this keeps only the first.
+fn is_repeat_of(later: Forecast, earlier: Forecast) -> Bool {
+  Forecast { ..earlier, quarters: later.quarters } == later
+}
+
+// Keeps only the first listing of each forecast.
 fn without_repeats(drawn: [Forecast]) -> List<Forecast> {
   var forecasts = List<Forecast>()
   for each in drawn {
-    if not forecasts.any(kept => Forecast { ..kept, quarters: each.quarters } == each) {
-      forecasts.push(each)
-    }
+    if not forecasts.any(kept => is_repeat_of(each, kept)) { forecasts.push(each) }
   }
 
   forecasts
 }
 
-fn expect_as_model(forecasts: [Forecast], readings: [Observation], bins: EvenBins?) {
-  options = match bins {
+// Gives each repeat the probability that it first had, since another would stop the run.
+fn in_agreement(drawn: [Forecast]) -> List<Forecast> {
+  drawn.map(each => drawn.first_where(first => is_repeat_of(each, first)) else each)
+}
+
+fn bin_options(bins: EvenBins?) -> Text {
+  match bins {
     none => ""
     some(EvenBins { count, min_count: 0 }) => "--bins {count}"
     some(EvenBins { count, min_count }) => "--bins {count} --min-count {min_count}"
   }
+}
 
+fn expect_as_model(forecasts: [Forecast], readings: [Observation], bins: EvenBins?) {
   half = readings.size / 2
   scenarios.run(main, autostart: false, () => {
     write_file("early.csv", reading_file(readings[..half]))
     write_file("forecasts.csv", forecast_file(forecasts))
     write_file("late.csv", reading_file(readings[half..]))
-    ran = run_command("-t 2 {options} early.csv forecasts.csv late.csv")
+    ran = run_command("-t 2 {bin_options(bins)} early.csv forecasts.csv late.csv")
     expect (ran.exit_code, ran.stderr) == (0, "")
     found = findings(ran.stdout)
-    expected = model_findings(forecasts, readings, bins)
+    expected = model_findings(without_repeats(forecasts), readings, bins)
     expect found.size == expected.size
     for at, line in found { expect fits(line, expected[at]) }
   })
@@ -1146,7 +1155,7 @@ fn expect_as_model(forecasts: [Forecast], readings: [Observation], bins: EvenBin
 
 test "what main prints matches a plain model" (drawn: Forecasts, readings: Observations)
     with scenarios {
-  expect_as_model(without_repeats(drawn), readings, none)
+  expect_as_model(in_agreement(drawn), readings, none)
 }
 
 test "what main prints with bins matches a plain model" (
@@ -1161,7 +1170,7 @@ test "what main prints with bins matches a plain model" (
     readings.push(Observation { station: :kew, start, length: 1, rain: rain[start] })
   }
 
-  expect_as_model(without_repeats(drawn), readings, bins)
+  expect_as_model(in_agreement(drawn), readings, bins)
 }
 
 test "named codes give just the report that NA would" (
@@ -1186,5 +1195,45 @@ test "named codes give just the report that NA would" (
     ran = run_command("-t 2 early.csv {codes} forecasts.csv late.csv")
     expect (ran.exit_code, ran.stderr) == (0, "")
     expect ran == run_command("-t 2 forecasts.csv marked.csv")
+  })
+}
+
+test "giving a file twice gives just the report that giving it once does" (
+  drawn: Forecasts,
+  readings: Observations,
+  bins: EvenBins?,
+  position: u8,
+) with scenarios {
+  forecasts = in_agreement(drawn)
+  half = forecasts.size / 2
+  once: List<Text> = ["early.csv", "readings.csv", "late.csv"]
+  scenarios.run(main, autostart: false, () => {
+    write_file("early.csv", forecast_file(forecasts[..half]))
+    write_file("readings.csv", reading_file(readings))
+    write_file("late.csv", forecast_file(forecasts[half..]))
+    ran = run_command("-t 2 {bin_options(bins)} {once.join(" ")}")
+    expect (ran.exit_code, ran.stderr) == (0, "")
+    for file in once {
+      var twice = copy once
+      twice.insert(Int(position) % (once.size + 1), file)
+      expect run_command("-t 2 {bin_options(bins)} {twice.join(" ")}") == ran
+    }
+  })
+}
+
+test "the run stops at the first row that gives a forecast a second probability" (drawn: Forecasts)
+    with scenarios {
+  agreed = in_agreement(drawn)
+  scenarios.run(main, autostart: false, () => {
+    write_file("forecasts.csv", forecast_file(drawn))
+    ran = run_command("-t 2 forecasts.csv")
+    for at, each in drawn {
+      if each == agreed[at] { continue }
+      expect (ran.exit_code, ran.stdout) == (1, "")
+      expect ran.stderr.starts_with("brier: forecasts.csv:{at + 2}: an earlier forecast has ")
+      return
+    }
+
+    expect (ran.exit_code, ran.stderr) == (0, "")
   })
 }

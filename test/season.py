@@ -146,9 +146,9 @@ def expected_lines(lead, tally, table):
     return f"{lead}h {scored} {sum(tally.values()) - scored} {scores}", section
 
 
-def check_report(options, table):
+def check_report(options, table, more_files=()):
     command = [os.environ["PROGRAM"], "-t", str(THRESHOLD_TENTHS / 10), *options.split()]
-    command += ["forecasts.csv", "readings.csv"]
+    command += ["forecasts.csv", "readings.csv", *more_files]
     report = subprocess.run(command, check=True, stdout=subprocess.PIPE, text=True).stdout
 
     # The layout and the wording have tests of their own.
@@ -171,7 +171,7 @@ def write_shuffled(name, header, lines):
         file.writelines(lines)
 
 
-readings, forecasts = [], []
+readings, forecasts, repeats = [], [], []
 tallies = {lead: Counter() for lead in LEADS}
 for station in range(STATIONS):
     gauge = make_gauge(station, readings)
@@ -183,9 +183,13 @@ for station in range(STATIONS):
             tallies[lead][percent, happened] += 1
             issued = timestamp(start - lead, 0)
             forecasts.append(f"{station},{issued},{lead},{WINDOW},{percent / 100}\n")
+            if start % (30 * 24) < 24:  # Each month's first day is downloaded twice.
+                issued = timestamp(start - lead, 1)
+                repeats.append(f"{percent}e-2,{WINDOW * 60}m,{lead // 24}d,{issued},{station}\n")
 
 write_shuffled("readings.csv", "station,start,end,amount", readings)
 write_shuffled("forecasts.csv", "station,issued,lead,window,probability", forecasts)
+write_shuffled("repeats.csv", "probability,window,lead,issued,station", repeats)
 
 check_report("", plain_table)
 check_report("--bins 7", lambda rows: binned_table(rows, even_edges(7), 0))
@@ -193,3 +197,9 @@ check_report("--bins 100 --min-count 900", lambda rows: binned_table(rows, even_
 listed = "0,0.001,0.005,0.05,0.3,0.99,1"
 listed_edges = [Fraction(edge) for edge in listed.split(",")]
 check_report(f"--bins {listed}", lambda rows: binned_table(rows, listed_edges, 0))
+check_report("", plain_table, ["repeats.csv"])
+check_report(
+    "--bins 100 --min-count 900",
+    lambda rows: binned_table(rows, even_edges(100), 900),
+    ["repeats.csv", "forecasts.csv", "readings.csv"],
+)

@@ -26,6 +26,7 @@ class Season:
     window: int = HOUR
     probabilities: int = 10
     copies: int = 1  # of each reading
+    listings: int = 1  # of each forecast
     has_totals: bool = False  # for each window, beside the readings
     is_shuffled: bool = False
     rain: float = 0.1  # in each minute
@@ -40,6 +41,7 @@ HARD = [
     Season(reading=5, stations=3, leads=48, window=DAY, is_shuffled=True),
     Season(days=365, issued_every=DAY, leads=365, window=90 * DAY),
     Season(copies=50, leads=100, window=DAY),
+    Season(days=1, listings=5000),
     Season(days=3650),
     Season(days=1, stations=30_000, reading=DAY, window=DAY),
     Season(days=1, leads=5000),
@@ -78,7 +80,8 @@ def forecast_rows(season):
         for start in window_starts(season):
             for lead in range(0, season.leads * season.issued_every, season.issued_every):
                 chance = random.randrange(season.probabilities) / season.probabilities
-                yield f"{station},{timestamp(start - lead)},{lead}m,{season.window}m,{chance}\n"
+                row = f"{station},{timestamp(start - lead)},{lead}m,{season.window}m,{chance}\n"
+                yield from [row] * season.listings
 
 
 def write(name, header, rows, is_shuffled):
