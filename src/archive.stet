@@ -9,11 +9,19 @@ import ./scores { Probability }
 // What a forecast is about, and how far ahead. These also fix its time of issue.
 pub data Target { station: Text, lead: Duration, window: Period }
 
+// What one row of a forecast file says.
+pub data Listing { target: Target, probability: Probability }
+
 pub type Archive {
   pub readonly forecasts: Map<Target, Probability> = Map(),
-  pub readonly readings: Map<Text, List<Reading>> = Map(),  // by station
+  pub readonly readings: Map<Text, List<Reading>> = Map(),           // by station
+  pub readonly listings: ProofOnly<List<Listing>> = proof_only([]),  // with all their repeats
 }
   claim every _, readings in @readings { not readings.is_empty() }
+
+  // The forecasts are just those that were listed, and no row's probability is overruled.
+  claim every listing in @listings { @forecasts.get(listing.target) == listing.probability }
+  claim every target, probability in @forecasts { @listings.has(Listing { target, probability }) }
 
 pub spec fn Archive.readings_at(self, station: Str) -> [Reading] {
   if @readings.get(station) is some(readings) { readings } else { [] }
@@ -24,9 +32,9 @@ pub data BadInput { line: Int, message: Text }
 const forecast_columns: List<Text> = ["station", "issued", "lead", "window", "probability"]
 const reading_columns: List<Text> = ["station", "start", "end", "amount"]
 
-// How many forecasts and readings it holds.
+// How many rows it was made from, including repeats.
 pub spec fn Archive.row_count(self) -> Int {
-  @forecasts.size + @readings.values().sum(readings => readings.size)
+  @listings.size + @readings.values().sum(readings => readings.size)
 }
 
 // How many rows a CSV file has after its header, apart from blank lines.
@@ -112,17 +120,28 @@ fn Archive.add_forecast(edit self, row: Row) {
   claim if succeeds { @row_count() == (old self).row_count() + 1 }
   claim identical(@readings, old @readings)
 
-  // It adds just this row's forecast, whose window starts exactly its lead time after issue.
+  // It lists just this row's forecast, whose window starts exactly its lead time after issue.
   claim if succeeds {
-    @forecasts.entry_list().last() is some(added)
-      and @forecasts.entry_list() == (old @forecasts).entry_list() + [added]
-      and added.key.station == cell_in(row, "station")
-      and added.key.lead == cells.lead(cell_in(row, "lead"))
-      and added.key.window.start.micros()
-        == cells.moment(cell_in(row, "issued")).micros() + added.key.lead.micros()
-      and added.key.window.end.micros()
-        == added.key.window.start.micros() + cells.window_length(cell_in(row, "window")).micros()
-      and added.value == cells.probability(cell_in(row, "probability"))
+    @listings.last() is some(added)
+      and @listings == old @listings + [added]
+      and added.target.station == cell_in(row, "station")
+      and added.target.lead == cells.lead(cell_in(row, "lead"))
+      and added.target.window.start.micros()
+        == cells.moment(cell_in(row, "issued")).micros() + added.target.lead.micros()
+      and added.target.window.end.micros()
+        == added.target.window.start.micros() + cells.window_length(cell_in(row, "window")).micros()
+      and added.probability == cells.probability(cell_in(row, "probability"))
+  }
+
+  // A repeat changes no forecast. Any other row adds one, and leaves the rest as they were.
+  claim if succeeds and @listings.last() is some(added) {
+    if (old @listings).has(added) {
+      identical(@forecasts, old @forecasts)
+    } else {
+      @forecasts.entry_list()
+        == (old @forecasts).entry_list()
+          + [MapEntry { key: added.target, value: added.probability }]
+    }
   }
 
   station = read_cell(row, "station", cells.station)
@@ -146,11 +165,13 @@ fn Archive.add_forecast(edit self, row: Row) {
         + "but a different probability",
     )
   }
+
+  @listings = proof_only(@listings + [Listing { target, probability }])
 }
 
 fn Archive.add_reading(edit self, row: Row, codes: [Code]) {
   claim if succeeds { @row_count() == (old self).row_count() + 1 }
-  claim identical(@forecasts, old @forecasts)
+  claim identical(@forecasts, old @forecasts) and @listings == old @listings
 
   // It adds just this row's reading, to its own station. If its amount is missing, it stays so.
   spec named = cell_in(row, "station")

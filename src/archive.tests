@@ -72,7 +72,9 @@ test "other columns make no difference, whatever and wherever they are" (others:
     rows[1].insert(at, other.cell)
   }
 
-  expect load([csv_text(rows)]) == load([file])
+  padded = load([csv_text(rows)])
+  plain = load([file])
+  expect padded.forecasts == plain.forecasts and padded.readings == plain.readings
 }
 
 test "a column that's read can't be there twice" {

@@ -1,7 +1,7 @@
 // Pairs each forecast with what its station's gauge saw, and scores the pairs by lead time.
 part proofs/verify
 
-import ./archive { Archive }
+import ./archive { Archive, Target }
 import ./bins { Bin, Binning }
 import ./gauge { Amount, Exclusion, Gauge, Outcome }
 import ./periods { Period }
@@ -15,9 +15,13 @@ pub data Case {
   outcome: Outcome,
 }
 
-// Each forecast, with what all the readings of its own station say of its window.
-pub spec fn cases_of(archive: Archive, threshold: Amount) -> [Case] {
-  archive.forecasts.entry_list().map(forecast => Case {
+// A forecast, with what all the readings of its own station say of its window.
+pub spec fn case_of(
+  forecast: MapEntry<Target, Probability>,
+  archive: Archive,
+  threshold: Amount,
+) -> Case {
+  Case {
     lead: forecast.key.lead,
     window_length: forecast.key.window.end - forecast.key.window.start,
     probability: forecast.value,
@@ -26,7 +30,48 @@ pub spec fn cases_of(archive: Archive, threshold: Amount) -> [Case] {
       forecast.key.window,
       threshold,
     ),
-  })
+  }
+}
+
+pub spec fn cases_of(archive: Archive, threshold: Amount) -> [Case] {
+  archive.forecasts.entry_list().map(forecast => case_of(forecast, archive, threshold))
+}
+
+// Says that each row of either archive is in the other too, however often and in whatever order.
+pub spec fn have_same_rows(first: Archive, second: Archive) -> Bool {
+  (every listing in first.listings { second.listings.has(listing) })
+    and (every listing in second.listings { first.listings.has(listing) })
+    and every station: Text {
+      gauge.have_same_members(first.readings_at(station), second.readings_at(station))
+    }
+}
+
+// Rows that are given again add no case to be scored or excluded, and change none.
+pub proof fn repeats_are_ignored(once: Archive, again: Archive, threshold: Amount) {
+  require have_same_rows(once, again)
+  claim is_permutation(cases_of(once, threshold), cases_of(again, threshold))
+
+  prove once.forecasts == again.forecasts
+
+  permutation_of_equal_maps(once.forecasts, again.forecasts)
+  prove every forecast in again.forecasts.entry_list() {
+    case_of(forecast, once, threshold) == case_of(forecast, again, threshold)
+  } by {
+    gauge.order_is_ignored(
+      once.readings_at(forecast.key.station),
+      again.readings_at(forecast.key.station),
+      forecast.key.window,
+      threshold,
+    )
+  }
+
+  permutation_map(
+    once.forecasts.entry_list(),
+    again.forecasts.entry_list(),
+    forecast => case_of(forecast, once, threshold),
+  )
+  prove cases_of(again, threshold)
+    == again.forecasts.entry_list().map(forecast => case_of(forecast, once, threshold))
 }
 
 fn gauges_by_station(archive: Archive) -> Map<Text, Gauge> {
