@@ -51,8 +51,6 @@ pub proof fn repeats_are_ignored(once: Archive, again: Archive, threshold: Amoun
   require have_same_rows(once, again)
   claim is_permutation(cases_of(once, threshold), cases_of(again, threshold))
 
-  prove once.forecasts == again.forecasts
-
   permutation_of_equal_maps(once.forecasts, again.forecasts)
   prove every forecast in again.forecasts.entry_list() {
     case_of(forecast, once, threshold) == case_of(forecast, again, threshold)
@@ -65,11 +63,6 @@ pub proof fn repeats_are_ignored(once: Archive, again: Archive, threshold: Amoun
     )
   }
 
-  permutation_map(
-    once.forecasts.entry_list(),
-    again.forecasts.entry_list(),
-    forecast => case_of(forecast, once, threshold),
-  )
   prove cases_of(again, threshold)
     == again.forecasts.entry_list().map(forecast => case_of(forecast, once, threshold))
 }

@@ -95,6 +95,8 @@ proof fn within_is_a_difference(group: Group) {
   rain = group.wet * 1_000_000
   gap = group.stated - rain
   prove n * reliability_term(group) <= gap * gap < n * (reliability_term(group) + 1)
+
+  // This term is rounded down in the same way.
   prove n * frequency_term(group) <= rain * rain < n * (frequency_term(group) + 1)
 }
 
