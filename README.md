@@ -89,6 +89,12 @@ may be in any order, and other columns are ignored.
 This forecast is for the 12 hours that start 24 hours after issue. `lead` and `window` are in hours,
 or have a unit, as in `90m` or `2d`. `probability` is from 0 to 1.
 
+Files may overlap, as monthly downloads often do. A forecast that's listed more than once, in one file
+or in several, counts as one, and repeated readings are harmless too. Two rows are the same forecast
+if they have the same station, time of issue, lead and window, however the times and lengths are
+spelled. If their probabilities differ, the run stops at the later row, since the command can't tell
+which you meant.
+
     station,start,end,amount
     Kew,2026-03-02T06:00Z,2026-03-02T12:00Z,0.1
     Kew,2026-03-02T12:00Z,2026-03-02T18:00Z,NA
@@ -123,9 +129,12 @@ These hold for every run that finishes.
 **Reading the files**
 
 - Every file on the command line is read. If one can't be read, or a row is refused, no report is
-  printed. Otherwise there are just as many forecasts and readings as the files have rows.
+  printed. Otherwise just as many rows were added as the files have, including repeats.
 - Adding a row stores the values that its cells were read as, under its own station, and changes
-  nothing else. A forecast's window starts exactly its lead time after issue.
+  nothing else. A forecast's window starts exactly its lead time after issue. A row that repeats a
+  forecast adds none and changes none.
+- The forecasts are just those of the rows that were added, with one for each station, time of issue,
+  lead and window. Each has the probability that all its rows give, so none is chosen over another.
 - An amount is missing exactly when its cell is empty, `NA` or `NaN`, in upper or lower case, or is
   read as a number that `--missing` named. Any other amount, and every probability, has to be a number.
   A decimal below a trillion with up to six places is read exactly, or refused if it's out of range.
@@ -147,6 +156,8 @@ threshold and bins that were given
   time with it, and an overhang if none does.
 - The order of the readings makes no difference, and nor does repeating one. Adding readings to a
   gauge never turns a missing window into an overhang or a gap.
+- Adding the same rows more often, or in another order, leaves the same forecasts to be scored or
+  excluded, each with the same outcome.
 - Each lead time has one result, shortest first. Its scored and excluded forecasts add up to those
   that have that lead time, and each excluded one is kept with its own reason.
 - A lead time's reliability table counts just its wet and dry outcomes, with one row for each stated
@@ -180,20 +191,22 @@ threshold and bins that were given
 
 The proofs start at the values that cells are read as, and stop at the parts of the report.
 
-- That good files are accepted, which kind a header makes a file, which cell is taken for each column,
-  and that a refusal points to the right line and has the right exit code.
+- That good files are accepted, even with repeats, which kind a header makes a file, which cell is
+  taken for each column, and that a refusal points to the right line and has the right exit code.
 - Reading times and lengths of time, reading the codes, the bins and K from the command line, and
   reading a number that's larger or has more places.
 - That a whole report with named codes is the one that `NA` would give. Each cell is proved to be
   stored as `NA` would be.
-- That nothing changes a forecast or a reading between its row and the end of loading. Only their
-  number is proved over that stretch.
+- That a whole report with a file given twice is the one that giving it once would give. The same rows
+  are proved to give the same forecasts and outcomes.
+- That nothing changes a row's values between adding it and the end of loading. Over that stretch,
+  only the number of rows is proved, and that the forecasts are those of the rows.
 - What the parts of the report say: which number goes in which column, the count that's printed for
   each reason, the threshold, edges and station names that are shown, minus signs, and the wording.
 
 Tests in src/main.tests run the command on generated files, and compare its report with a plain
 model's. test/season.py checks all the numbers in a season's report against exact fractions, and
 test/speed.py checks the time per row on several shapes of large input. Both need Python 3. Each of
-these runs with bins and without.
+these runs with bins and without, and with repeated forecasts.
 
 Overflow isn't ruled out by proof. It's checked at run time, and would stop the run.
