@@ -124,27 +124,28 @@ station.
 
 ## What's proved
 
-These hold for every run that finishes.
+These hold for every run that finishes. The proofs start at a row's cells and stop at the results.
+Getting the cells from the file, and printing the results in the right places, are only tested.
 
 **Reading the files**
 
 - Every file on the command line is read. If one can't be read, or a row is refused, no report is
-  printed. Otherwise just as many rows were added as the files have, including repeats.
-- Adding a row stores the values that its cells were read as, under its own station, and changes
-  nothing else. A forecast's window starts exactly its lead time after issue. A row that repeats a
-  forecast adds none and changes none.
-- The forecasts are just those of the rows that were added, with one for each station, time of issue,
-  lead and window. Each has the probability that all its rows give, so none is chosen over another.
-- An amount is missing exactly when its cell is empty, `NA` or `NaN`, in upper or lower case, or is
-  read as a number that `--missing` named. Any other amount, and every probability, has to be a number.
+  printed. Otherwise the number of rows loaded is the number in the files, including repeats.
+- Loading a row stores the values that its cells were read as, under its own station, and changes
+  nothing else. A forecast's window starts exactly its lead time after issue.
+- Every forecast that's loaded is kept just once, however often it's listed, and no other is kept. All
+  its rows give the same probability, so none is chosen over another.
+- A cell is read as a missing amount exactly when it's empty, `NA` or `NaN`, in upper or lower case, or
+  is a number that `--missing` named. Any other amount, and every probability, has to be a number.
   A decimal below a trillion with up to six places is read exactly, or refused if it's out of range.
-- Every reading in every file is checked against all the codes, and no amount that's stored equals one.
+- Every reading is checked against all the codes as it's loaded, so no code is stored as an amount.
 
 **The results that the report is made from,** for the forecasts and readings that were read, and the
 threshold and bins that were given
 
-- A missing observation never passes for dry weather. No probability is scored for more forecasts
-  than had every instant of their window measured at their own station.
+- A missing observation never passes for dry weather: a forecast is scored only if its own station
+  measured every instant of its window. Time that's listed both as measured and as missing counts as
+  measured.
 - No window is scored dry when readings inside it, with no time counted twice, measured enough to
   count as rain. Nor does a gauge ever call a window dry and a part of it wet.
 - A forecast is wet exactly when measured readings from its own station fit its window end to end,
@@ -156,17 +157,16 @@ threshold and bins that were given
   time with it, and an overhang if none does.
 - The order of the readings makes no difference, and nor does repeating one. Adding readings to a
   gauge never turns a missing window into an overhang or a gap.
-- Adding the same rows more often, or in another order, leaves the same forecasts to be scored or
+- Loading the same rows more often, or in another order, leaves the same forecasts to be scored or
   excluded, each with the same outcome.
 - Each lead time has one result, shortest first. Its scored and excluded forecasts add up to those
   that have that lead time, and each excluded one is kept with its own reason.
 - A lead time's reliability table counts just its wet and dry outcomes, with one row for each stated
   probability unless there are bins. Excluded forecasts never reach the table or the scores.
 - The Brier score is the mean squared gap between probability and outcome, rounded to four places.
-- Reliability, resolution and uncertainty each follow their own textbook formula, to the nearest
-  fourth place, give or take two trillionths before rounding. With bins, reliability and the two shares
-  of resolution follow the formulas above just as closely, and resolution is the sum of the shares,
-  give or take five trillionths before rounding.
+- Reliability, resolution and uncertainty each follow their own textbook formula. With bins, they
+  follow the formulas above, and resolution is the sum of its two shares. Each is right to within five
+  trillionths before it's rounded to four places.
 - After rounding, reliability minus resolution plus uncertainty is within 0.0001 of the Brier score,
   with bins or without.
 
@@ -182,27 +182,24 @@ threshold and bins that were given
 **The report**
 
 - Apart from its help, the command prints just one report, which is made from those results.
-- The stations that have forecasts but no readings are all found. The report leaves out none of its
-  parts: the summary, a section for every lead time, and a line for each of those stations.
-- A frequency is worked out as a wet share, and a bin's mean as its mean probability. Both are
-  rounded to four places.
+- The stations that have forecasts but no readings are all found.
+- The division that gives a frequency or a bin's mean is rounded correctly to four places.
 
 ## What's only tested
 
-The proofs start at the values that cells are read as, and stop at the parts of the report.
-
-- That good files are accepted, even with repeats, which kind a header makes a file, which cell is
-  taken for each column, and that a refusal points to the right line and has the right exit code.
-- Reading times and lengths of time, reading the codes, the bins and K from the command line, and
-  reading a number that's larger or has more places.
-- That a whole report with named codes is the one that `NA` would give. Each cell is proved to be
-  stored as `NA` would be.
-- That a whole report with a file given twice is the one that giving it once would give. The same rows
-  are proved to give the same forecasts and outcomes.
-- That nothing changes a row's values between adding it and the end of loading. Over that stretch,
-  only the number of rows is proved, and that the forecasts are those of the rows.
-- What the parts of the report say: which number goes in which column, the count that's printed for
-  each reason, the threshold, edges and station names that are shown, minus signs, and the wording.
+- That each row's cells come from the file unchanged, and from the right columns, and that nothing
+  changes a stored value while later rows are loaded.
+- That good files are accepted, even with repeats, that the header tells forecasts from readings, and
+  that a refusal points to the right line and has the right exit code.
+- Reading times, lengths of time and the options' values, and reading a number that has more than six
+  places or is a trillion or more.
+- That a whole report with named codes is the one that `NA` would give, and that one with a file given
+  twice is the one that giving it once would give.
+- That the report leaves nothing out: every lead time is in the summary and has a section, with all its
+  table's rows and its exclusions, and every station that has forecasts but no readings is named.
+- That the report shows the results correctly: which number goes in which column, which counts a
+  frequency or a mean is made from, the count for each reason, the threshold, the edges, minus signs
+  and the wording.
 
 Tests in src/main.tests run the command on generated files, and compare its report with a plain
 model's. test/season.py checks all the numbers in a season's report against exact fractions, and
