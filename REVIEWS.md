@@ -39,3 +39,63 @@ with no warning, and exit with 0. The threshold is 0.2 unless another is given.
    `20m` are the spellings to use. Should the others be accepted?
 7. **Many long windows are slow.** A year of 30-day windows that start every hour, with a reading every
    minute, took 28 seconds for one station.
+
+## 2027-01-06, second review, at 96cd3b1
+
+One bug found, and it's about speed. No wrong number, lost row or panic was found, apart from the
+points for the owner below.
+
+### Bug: ordinary windows of one to three days take minutes
+The input is a year from 50 gauges that report every minute, with hourly forecasts for 24, 48 and 72
+hours. That's 26 million readings and 1.3 million forecasts, with no overlapping or missing readings.
+
+    from datetime import datetime, timedelta
+    t = [f"{datetime(2026, 1, 1) + timedelta(minutes=m):%Y-%m-%dT%H:%MZ}" for m in range(525_601)]
+    with open("r.csv", "w") as r, open("f.csv", "w") as f:
+        r.write("station,start,end,amount\n")
+        f.write("station,issued,lead,window,probability\n")
+        for s in range(50):
+            for m in range(525_600):
+                r.write(f"S{s},{t[m]},{t[m + 1]},{0.2 if m % 7200 == 0 else 0}\n")
+            for m in range(0, 361 * 1440, 60):
+                for hours in 24, 48, 72:
+                    f.write(f"S{s},{t[m]},24,{hours},0.3\n")
+
+- **What it did:** `tmp/main -t 0.2 f.csv r.csv` took 151 seconds. The report was right: 1,299,600
+  scored, 518,400 wet, and a Brier score of 0.2496.
+- **What it should do:** print that in seconds. The same rows take 15 seconds with windows of 1, 2 and
+  3 hours, and a plain Python script got the same counts and score from these files in 68.
+- One season shows it too: 200 gauges that report every five minutes, with hourly forecasts for seven
+  windows from 1 to 72 hours, took 46 seconds for 8 million rows.
+
+README.md warns that many long windows take longer, and point 7 above saw it with 30-day windows. It's
+called a bug here because windows that are in everyday use reach minutes.
+
+### What else was tried, on the built program
+- 200,000 forecasts from 1850 to 2200, each with two readings, and every time written in a random one
+  of 599 zones and six ISO 8601 forms. All were paired correctly. Also days across a clock change.
+- 1,500 files with a bad row below repeats, blank lines and quoted line breaks. Each message had the
+  true line.
+- About 150 more cells, options and files, such as other programs' ways to write a length of time, leap
+  seconds, UTF-16, stray quotes, repeated options, and station names that only look alike.
+- A 4.4 GB file, by name and through a pipe. A file that was replaced again and again during 100 runs.
+  A 4 MB report into a slow, non-blocking pipe.
+- README.md's two timings, which hold. Readings that are listed 30 times, and 30 years of hourly ones.
+
+### For the owner to decide
+These follow README.md, NOTES.md or the CSV standard, but could hurt a user. Each exits with 0.
+
+8. **Stray quotes in an ignored column can swallow rows.** Take six forecasts whose last column, `note`,
+   holds `a`, `"`, `b`, `c`, `"` and `d`, where `"` is a ditto mark typed by hand. The report has 3
+   scored and 0 excluded, and the Brier score moves from 0.3400 to 0.2400. It's valid CSV, with three
+   rows inside one note. Should a cell that holds what looks like whole rows get a warning?
+9. **Pooling window lengths can show skill that isn't there.** At one lead time, always saying 0 for
+   1-hour windows and 1 for 24-hour ones earns resolution just because longer windows are wetter. The
+   section names the lengths, but the summary doesn't. Should each length be scored separately?
+10. **A local day across a clock change is scored on other hours.** In London, a `1d` window that
+    starts at 09:00 on 28 March 2026 ends at 10:00 local time. With hourly readings, rain from 09:00 to
+    10:00 on the 29th makes it wet. With daily readings from 09:00, it's excluded as an overhang.
+    NOTES.md says that a day is always 24 hours. Should README.md say so too, and that such a day has to
+    be written as `23h` or `25h`?
+11. **A repeated `--threshold` or `--bins` silently keeps the last.** `-t 0.2 -t 5` prints one report,
+    for 5, as its first line says. Since `--missing` may be repeated, should these be refused?
