@@ -856,6 +856,71 @@ test "a bad row below a repeat is pointed out by its true line" with scenarios {
   })
 }
 
+const stray_quote = "a stray quote may have swallowed rows: "
+  + "a quoted cell has a line break and enough commas for a whole row"
+
+test "ditto marks in the last column don't lose forecasts" with scenarios {
+  forecasts = """
+    station,issued,lead,window,probability,note
+    Kew,2026-03-01T06:00Z,24,12,0.2,a
+    Kew,2026-03-02T06:00Z,24,12,0.3,"
+    Kew,2026-03-03T06:00Z,24,12,0.4,b
+    Kew,2026-03-04T06:00Z,24,12,0.5,c
+    Kew,2026-03-05T06:00Z,24,12,0.6,"
+    Kew,2026-03-06T06:00Z,24,12,0.7,d
+    """
+  with_example(() => {
+    write_file("forecasts.csv", forecasts)
+    expect run_command("--threshold 0.2 forecasts.csv readings.csv")
+      == stopped(1, "forecasts.csv:3: {stray_quote}")
+  })
+}
+
+test "ditto marks in the first column don't lose readings" with scenarios {
+  readings = """
+    observer,station,start,end,amount
+    Met,Kew,2026-03-02T06:00Z,2026-03-02T18:00Z,1
+    Met,Kew,2026-03-03T06:00Z,2026-03-03T18:00Z,0
+    ",Kew,2026-03-04T06:00Z,2026-03-04T18:00Z,1
+    ",Kew,2026-03-05T06:00Z,2026-03-05T18:00Z,0
+    """
+  with_example(() => {
+    write_file("readings.csv", readings)
+    expect run_command("--threshold 0.2 forecasts.csv readings.csv")
+      == stopped(1, "readings.csv:4: {stray_quote}")
+  })
+}
+
+test "a quoted cell that can't hold a row is read" with scenarios {
+  forecasts = """
+    station,issued,lead,window,probability,note
+    Kew,2026-03-01T06:00Z,24,12,0.2,"dry, cold, calm,
+    clear, bright"
+    Kew,2026-03-02T06:00Z,24,12,0.8,"rain, hail, sleet, snow, fog, wind, thunder"
+    Kew,2026-03-03T06:00Z,24,12,0.8,"an 8"" gauge"
+    """
+  readings = [
+    "Kew,2026-03-02T06:00Z,2026-03-02T18:00Z,0",
+    "Kew,2026-03-03T06:00Z,2026-03-03T18:00Z,1.4",
+    "Kew,2026-03-04T06:00Z,2026-03-04T18:00Z,0",
+  ]
+  summary = """
+    Lead  Scored  Excluded   Brier  Reliability  Resolution  Uncertainty
+     24h       3         0  0.2400       0.0733      0.0556       0.2222
+    """
+  section = """
+    Lead 24h (windows of 12h)
+    Probability  Scored  Rained  Frequency
+           0.20       1       0     0.0000
+           0.80       2       1     0.5000
+    """
+  with_rows([], readings, () => {
+    write_file("forecasts.csv", forecasts)
+    expect run_command("--threshold 0.2 forecasts.csv readings.csv")
+      == CommandResult { stdout: whole_report(summary, section) }
+  })
+}
+
 // A small world, in which forecasts and readings often meet. Each type has few values.
 type Station = ayr | kew
 type Hour = Int where 0 <= it <= 2
