@@ -42,6 +42,17 @@ pub spec fn rows_below_header(text: Str) -> Int {
   max(csv.table_of(csv.without_bom(text, true), ',').size - 1, 0)
 }
 
+// Says that no cell of a CSV file, even in its header, has both a line break and as many commas as
+// separate the header's columns. A cell that had taken in a row would have both.
+spec fn hides_no_row(text: Str) -> Bool {
+  rows = csv.table_of(csv.without_bom(text, true), ',')
+  every row in rows {
+    every cell in row {
+      not cell.has('\n') or cell.count(byte => byte == ',') < rows[0].size - 1
+    }
+  }
+}
+
 pub fn Archive.new() -> Archive { Archive {} }
 
 // An amount that equals one of the codes is a missing reading.
@@ -50,6 +61,9 @@ pub fn Archive.add_file(edit self, text: Str, codes: [Code]) {
   claim if succeeds {
     @row_count() == (old self).row_count() + rows_below_header(text)
   }
+
+  // No row vanishes inside another row's cell.
+  claim if succeeds { hides_no_row(text) }
 
   // Every reading is checked against all the codes.
   claim before Archive.add_reading(_, _, checked) { checked == codes }

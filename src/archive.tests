@@ -77,6 +77,65 @@ test "other columns make no difference, whatever and wherever they are" (others:
   expect padded.forecasts == plain.forecasts and padded.readings == plain.readings
 }
 
+// A column of notes that were typed by hand, for each of four rows.
+data Notes { position: u8, is_ditto: [Bool; 4] }
+
+// Marks in three columns can make a cell that has to be read as a real note (see NOTES.md).
+type NoteColumns = List<Notes> where it.size <= 2
+
+test "wherever ditto marks are typed, every row is loaded or the file is refused" (
+  columns: NoteColumns,
+) {
+  (header, values) = each(
+    (forecast_header, "2026-03-01T00:00Z,24,6,0.3"),
+    (reading_header, "2026-03-01T00:00Z,2026-03-01T06:00Z,1.5"),
+  )
+  var rows = csv.rows("{header}A,{values}\nB,{values}\nC,{values}\nD,{values}\n", ',')
+  for notes in columns {
+    at = Int(notes.position) % (rows[0].size + 1)
+    rows[0].insert(at, "note")
+    for row, is_ditto in notes.is_ditto {
+      rows[row + 1].insert(at, if is_ditto { `"` } else { "a" })
+    }
+  }
+
+  archive = load([rows.map(row => row.join(",")).join(each("\n", "\r\n", "\n\n"))]) catch _ {
+    expect columns.any(notes => notes.is_ditto.has(true))
+    return
+  }
+
+  expect archive.forecasts.size + archive.readings.size == 4
+}
+
+test "a cell is refused just if it has a line break and as many commas as the header" {
+  file = each(
+    "a,station,issued,lead,window,probability,b\n,Kew,2026-03-01T00:00Z,24,6,0.3,\n",
+    "a,station,start,end,amount,\"b,c\"\n,Kew,2026-03-01T00:00Z,2026-03-01T06:00Z,1.5,\"\n\"\n",
+  )
+  var rows = csv.rows(file, ',')
+  separators = rows[0].size - 1
+  (row, column) = each((0, 0), (0, separators), (1, 0), (1, 1), (1, separators))
+  commas = separators + each(-1, 0, 1)
+  ending = each("", "\r", "\n", "\r\n")
+  rows[row][column] = "{",".repeat(commas)}{ending}"
+  answer = refusal([csv_text(rows)])
+  if commas >= separators and ending.has('\n') {
+    expect answer.starts_with("{row + 1}: a stray quote may have swallowed rows")
+  } else {
+    expect answer == "accepted"
+  }
+}
+
+test "a stray quote is named ahead of the other faults that it causes" {
+  times = "2026-03-01T00:00Z,2026-03-01T06:00Z"
+  (file, line) = each(
+    ("{reading_header}Kew,{times},\"\nAyr,{times},\"\n", 2),  // an amount that's no number
+    ("{reading_header}\",{times},0\nAyr,{times},\"\n", 2),    // too few cells
+    ("station,start,end,\"amount\nKew,{times},\"\n", 1),      // a header of neither kind
+  )
+  expect refusal([file]).starts_with("{line}: a stray quote may have swallowed rows")
+}
+
 test "a column that's read can't be there twice" {
   file = each(
     "{forecast_header}Kew,2026-03-01T00:00Z,24,6,0.3\n",
