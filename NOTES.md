@@ -5,6 +5,10 @@
   on repeats doesn't say. It still stops the run, at the later row. Keeping either one would be a
   guess (rule 7), and would make the scores depend on the order of the files. Keeping both would count
   one forecast twice (rule 3).
+- Should every cell with a line break stop the run? Stray quotes can still join two rows in a cell with
+  too few commas to be refused, if they're in three different columns, as in `",","` above `a,",a`, or
+  in the header. That goes against rule 16, but such a cell can't be told from a real note of two
+  lines, which has to be read. So it's read.
 
 ## Rules that must always hold
 1. A forecast is scored only when readings from its own station cover its exact window, with no gap
@@ -28,6 +32,7 @@
 14. Giving a file twice gives just the report that giving it once does.
 15. Only a repeat is merged. Forecasts that differ in station, time of issue, lead or window are
     separate, even if they cover the same hours.
+16. No row vanishes inside another row's cell.
 
 ## Other rules that a user would notice
 - A total that equals the threshold is rain, as in "0.2 mm or more".
@@ -39,6 +44,7 @@
   repeats `0.8`. Two different probabilities stop the run even if the forecast would be excluded.
 - Station names have to match exactly, apart from spaces around them. Column names ignore case.
 - A header that repeats a column that's read stops the run. Other columns may share a name.
+- A line break in a quoted cell is LF or CR LF. A CR alone isn't one, since it never ends a row.
 - A station with forecasts but no readings is named at the end of the report, and its forecasts are
   excluded as gaps. Files with no forecasts at all are an error.
 - When no run of measured readings fits a window, the reason is the first of these that applies:

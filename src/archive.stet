@@ -42,15 +42,18 @@ pub spec fn rows_below_header(text: Str) -> Int {
   max(csv.table_of(csv.without_bom(text, true), ',').size - 1, 0)
 }
 
-// Says that no cell of a CSV file, even in its header, has both a line break and as many commas as
-// separate the header's columns. A cell that had taken in a row would have both.
+// Says that none of a row's cells has both a line break and as many commas as separate the columns.
+// One that had taken in a whole row would have both.
+spec fn holds_no_row(row: [List<u8>], columns: Int) -> Bool {
+  every cell in row {
+    not cell.has('\n') or cell.count(byte => byte == ',') < columns - 1
+  }
+}
+
+// Says that of every row of a CSV file, even its header.
 spec fn hides_no_row(text: Str) -> Bool {
   rows = csv.table_of(csv.without_bom(text, true), ',')
-  every row in rows {
-    every cell in row {
-      not cell.has('\n') or cell.count(byte => byte == ',') < rows[0].size - 1
-    }
-  }
+  every row in rows { holds_no_row(row, rows[0].size) }
 }
 
 pub fn Archive.new() -> Archive { Archive {} }
@@ -78,16 +81,26 @@ fn Archive.add_rows(edit self, text: Str, codes: [Code]) {
     @row_count() == (old self).row_count() + rows_below_header(text)
   }
 
+  claim if succeeds { hides_no_row(text) }
+
   // A named_reader would refuse any name that's repeated, even among the columns that are ignored.
   var reader = csv.reader(text, ',')
   _ = reader.next()
   names = reader.row.map(name => name.trim().lower_ascii())
+  check_quotes(Row { line: reader.line, names, cells: reader.row })
   kind = kind_of_file(names, reader.line)
+  spec rows = csv.table_of(csv.without_bom(text, true), ',')
+  spec var done = 1
   while reader.next() {
     invariant @row_count() + csv.table_of(reader.remaining(), ',').size
       == (old self).row_count() + rows_below_header(text)
+    invariant 0 < done <= rows.size and csv.table_of(reader.remaining(), ',') == rows[done..]
+    invariant every each in rows[..done] { holds_no_row(each, names.size) }
 
     row = Row { line: reader.line, names, cells: reader.row }
+    check_quotes(row)
+    prove rows[done] == row.cells.map(cell => cell.bytes)
+    spec done += 1
     if row.cells.size != names.size {
       fail bad_row(row, "a row has a different number of cells than the header")
     }
@@ -121,6 +134,21 @@ fn kind_of_file(names: [Text], line: Int) -> Kind {
 
 // A row of a file, with the names in its header.
 data Row { line: Int, names: [Text], cells: [Text] }
+
+// Two stray quotes, such as ditto marks, are valid CSV, and make one cell of all that's between
+// them.
+fn check_quotes(row: Row) {
+  claim succeeds == holds_no_row(row.cells.map(cell => cell.bytes), row.names.size)
+
+  separators = row.names.size - 1
+  if row.cells.any(cell => cell.has('\n') and cell.bytes.count(byte => byte == ',') >= separators) {
+    fail bad_row(
+      row,
+      "a stray quote may have swallowed rows: "
+        + "a quoted cell has a line break and enough commas for a whole row",
+    )
+  }
+}
 
 spec fn cell_in(row: Row, column: Str) -> Str {
   if row.names.find(column) is some(at) and row.cells.get(at) is some(cell) {

@@ -51,7 +51,7 @@ test "columns that aren't read may share a name" {
 }
 
 // A column to add to a file. Its name is one of a few, so that names often repeat.
-data Column { position: u8, name: u8, cell: Text }
+data Column { position: u8, name: u8, cell: Text, more_commas: u8 }
 
 fn csv_text(rows: [List<Text>]) -> Text {
   var writer = csv.Writer.for_programs(',')
@@ -69,7 +69,12 @@ test "other columns make no difference, whatever and wherever they are" (others:
   for other in others {
     at = Int(other.position) % (rows[0].size + 1)
     rows[0].insert(at, names[Int(other.name) % names.size])
-    rows[1].insert(at, other.cell)
+    rows[1].insert(at, other.cell + ",".repeat(Int(other.more_commas) % 10))
+  }
+
+  if rows[1].any(cell => cell.has('\n') and cell.count(",") >= rows[0].size - 1) {
+    expect refusal([csv_text(rows)]).starts_with("2: a stray quote may have swallowed rows")
+    return
   }
 
   padded = load([csv_text(rows)])
