@@ -921,6 +921,46 @@ test "a quoted cell that can't hold a row is read" with scenarios {
   })
 }
 
+test "an amount that's nearly a code stops the run, and is shown rounded" with scenarios {
+  (code, amounts, found) = each(
+    (
+      "999.9",
+      "0 999.9000244140625 999.9 999.901024",
+      `3: amount is "999.9000244140625": 999.900024 is within one part in a million of the code 999.900000`,
+    ),
+    (
+      "1000",
+      "1000.001001 999.998999 1000 999.999",
+      `5: amount is "999.999": 999.999000 is within one part in a million of the code 1000.000000`,
+    ),
+  )
+  with_rows(daily_forecasts(24, "0.2 0.2 0.8 0.8"), daily_readings(amounts), () => {
+    expect run_command("--threshold 0.2 --missing {code} forecasts.csv readings.csv")
+      == stopped(1, "readings.csv:{found}. If it's a code too, name it with --missing")
+  })
+}
+
+test "an amount that equals a code is missing, however near another it is" with scenarios {
+  summary = """
+    Lead  Scored  Excluded   Brier  Reliability  Resolution  Uncertainty
+     24h       2         2  0.0400       0.0400      0.2500       0.2500
+    """
+  section = """
+    Lead 24h (windows of 12h)
+    Probability  Scored  Rained  Frequency
+           0.20       1       0     0.0000
+           0.80       1       1     1.0000
+    Excluded 2 (missing): a reading in the window is marked as missing
+    """
+  expect_report(
+    daily_forecasts(24, "0.2 0.2 0.8 0.8"),
+    daily_readings("0 999.9000244140625 999.9 999.901024"),
+    summary,
+    section,
+    "--missing 999.9 --missing 999.900024",
+  )
+}
+
 // A small world, in which forecasts and readings often meet. Each type has few values.
 type Station = ayr | kew
 type Hour = Int where 0 <= it <= 2
