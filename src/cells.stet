@@ -120,6 +120,15 @@ pub fn amount(cell: Str, codes: [Code]) -> Amount? {
     not codes.has(:usual(Number.units(measured.units)))
   }
 
+  // Nor is an amount that's within one part in a million of a code.
+  claim if succeeds and result is some(measured) {
+    every code in codes {
+      if code is :usual(value) {
+        (measured.units - value.units).abs() * 1_000_000 > value.units.abs()
+      }
+    }
+  }
+
   // Nothing but a number is ever taken for a measurement, and so for dry weather.
   claim if succeeds and result is not none { is_number(cell) }
 

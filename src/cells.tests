@@ -72,6 +72,39 @@ test "a code may be too large to be an amount" {
   expect Code.read("9999999999999.0000001") is none
 }
 
+fn fate(units: i128, codes: [Code]) -> Str {
+  found = amount(decimal.text(units, 6), codes) catch _ { return "refused" }
+  if found is none { "missing" } else { "measured" }
+}
+
+// Tries the amounts on both sides of each limit around a code. All of them are in millionths.
+fn expect_limits_around(code: i128) {
+  codes = named(["-999", decimal.text(code, 6)])
+  reach = code / 1_000_000
+  for gap in [0, 1, reach / 2, reach, reach + 1] {
+    for units in [code - gap, code + gap] {
+      if not 0 <= units <= Int.max_value() { continue }
+      expected = if gap == 0 { "missing" } else if gap <= reach { "refused" } else { "measured" }
+      expect fate(units, codes) == expected
+      expect fate(units, codes + named([decimal.text(units, 6)])) == "missing"
+    }
+  }
+}
+
+test "an amount is measured just if it's over a millionth of a code away" (code: Amount) {
+  expect_limits_around(code.units)
+}
+
+test "the smallest codes have the same limits, and so do those too large to be amounts" {
+  most = i128(Int.max_value())
+  farthest = most * 1_000_000 / 999_999  // the largest code that any amount is near
+  for code in [0, 999_999, 1_000_000, most, most + 1, most + 224_193, farthest, farthest + 1] {
+    expect_limits_around(code)
+  }
+
+  expect fate(most, named(["1e13", "1e20", "1e999999", "-9223372036855"])) == "measured"
+}
+
 test "any amount or probability reads back as it's printed" (rain: Amount, chance: Probability) {
   expect amount("{rain}", []) == rain
   expect probability("{chance}") == chance
