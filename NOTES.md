@@ -33,6 +33,7 @@
 15. Only a repeat is merged. Forecasts that differ in station, time of issue, lead or window are
     separate, even if they cover the same hours.
 16. No row vanishes inside another row's cell.
+17. An amount within one part in a million of a named code never counts as measured.
 
 ## Other rules that a user would notice
 - A total that equals the threshold is rain, as in "0.2 mm or more".
@@ -71,4 +72,6 @@
 - A code for `--missing` may be 0, and repeating one is harmless. One that isn't a number with at most
   six decimal places, such as `T` or `NA`, is a wrong option. Zeros at its end don't count as places.
 - A code may be too large to be an amount, as `1e20` is. A cell then has to equal it exactly.
+- How near an amount is to a code is judged after its rounding, so only an equal one is near a code
+  below 1. An amount that's negative or too large is refused as such, even beside a code.
 - A day in `lead` or `window` is always 24 hours, even across a clock change.

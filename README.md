@@ -109,6 +109,11 @@ most six decimal places. It matches by value once the amount is rounded, so `999
 `9.999e3`. It never applies to another column, or to a window's total. Unless they're named, `9999` is
 read as rain and `-999` stops the run. A letter such as `T` always stops it.
 
+An amount that, once it's rounded, equals no code but differs from one by no more than one part in a
+million of that code stops the run. So beside `--missing 1000`, both `999.999` and `1000.001` stop it,
+and `1000.001001` is rain. This catches an export that writes 999.9 as `999.9000244140625`. The message
+shows the rounded amount, here `999.900024`, which you can then name with `--missing` too.
+
 Times are ISO 8601, and need `Z` or an offset such as `+01:00`, so files from different time zones can
 be mixed. As they're read, probabilities and amounts are rounded to six decimal places, and `lead` and
 `window` to a millisecond. Each amount is rounded before it's added, so if yours are very small, use a
@@ -144,8 +149,11 @@ Getting the cells from the file, and printing the results in the right places, a
   its rows give the same probability, so none is chosen over another.
 - A cell is read as a missing amount exactly when it's empty, `NA` or `NaN`, in upper or lower case, or
   is a number that `--missing` named. Any other amount, and every probability, has to be a number.
-  A decimal below a trillion with up to six places is read exactly, or refused if it's out of range.
-- Every reading is checked against all the codes as it's loaded, so no code is stored as an amount.
+  A decimal below a trillion with up to six places is read exactly, or refused if it's out of range or
+  too near a code.
+- Every reading is checked against all the codes as it's loaded, so no code is stored as an amount, and
+  nor is a number within one part in a million of one. Nearness to a code that's too large to be an
+  amount is only tested.
 
 **The results that the report is made from,** for the forecasts and readings that were read, and the
 threshold and bins that were given

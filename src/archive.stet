@@ -237,11 +237,20 @@ fn Archive.add_reading(edit self, row: Row, codes: [Code]) {
   @readings.get_or_insert(station, []).push(Reading { period: Period { start, end }, amount })
 }
 
-fn read_cell<T: Owned>(row: Row, column: Str, parse: fn(Str) -> T fails cells.Problem) -> T {
+fn read_cell<T: Owned>(
+  row: Row,
+  column: Str,
+  parse: fn(Str) -> T fails cells.Problem | cells.NearCode,
+) -> T {
   at = row.names.find(column) else panic("the header has every column that's read")
   cell = row.cells[at]
-  parse(cell.trim()) catch problem {
-    fail bad_row(row, "{column} is \"{cell}\": {problem.message}")
+  parse(cell.trim()) catch failure {
+    reason: Text = match failure {
+      cells.Problem(problem) => problem.message
+      cells.NearCode(near) => near.message()
+    }
+
+    fail bad_row(row, "{column} is \"{cell}\": {reason}")
   }
 }
 

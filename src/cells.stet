@@ -69,13 +69,13 @@ fn is_marked_missing(cell: Str) -> Bool {
 
 // A number that the user's files have in place of a missing amount, such as 9999 or -999.
 // One such as 1e20 is too large to be an amount, but is a code all the same.
-pub type Code = usual(Number) | huge(Unbounded)
+pub type Code = usual(Number) | huge(Unbounded, units: WideUnits?)
 
 pub Code is Shown {
   fn text(self) -> Text {
     match self {
       :usual(value) => "{value}"
-      :huge(value) => "{value}"
+      :huge(value, _) => "{value}"
     }
   }
 }
@@ -87,8 +87,45 @@ pub Code is FromText {
     value = try Unbounded.read(text)
     if value.to<Number>() is some(usual) { return :usual(usual) }
     (_, places) = value.size()
-    if places <= Number.places { :huge(value) } else { none }
+    if places <= Number.places { :huge(value, wide_units(text)) } else { none }
   }
+}
+
+// A count of a Number's units, which may be a little too large for one. Any more is far from them
+// all.
+type WideUnits = i128 where -10_000_000_000_000_000_000 < it < 10_000_000_000_000_000_000
+
+// Reads a number with at most six places. Returns none if it doesn't fit.
+fn wide_units(text: Str) -> WideUnits? {
+  written = try decimal.split(text)
+  (digits, exponent) = written.significant()
+  zeros = exponent + Number.places
+  if digits.size + zeros > 19 { return none }
+  units = i128(digits.to_u64() else panic("any 19 digits fit")) * 10.pow(zeros)
+  if written.is_negative { -units } else { units }
+}
+
+// Says whether the value differs from the code by at most one part in a million of the code.
+fn Code.is_near(self, value: Number) -> Bool {
+  claim if self is :usual(code) and value >= 0 {
+    result == (999_999 * code.units <= 1_000_000 * value.units <= 1_000_001 * code.units)
+  }
+
+  units = match self {
+    :usual(code) => i128(code.units)
+    :huge(_, wide) => wide else return false
+  }
+
+  (units - value.units).abs() * 1_000_000 <= units.abs()
+}
+
+// An amount that's nearly a code, as 999.9 is once it has been through a 32-bit float. To call it
+// either missing or measured would be a guess.
+pub data NearCode { rounded: Number, code: Code }
+
+pub fn NearCode.message(self) -> Text {
+  "{@rounded} is within one part in a million of the code {@code}. "
+    + "If it's a code too, name it with --missing"
 }
 
 // Says that the cell's value, once it's rounded, is one of the codes.
@@ -96,7 +133,7 @@ spec fn is_coded(cell: Str, codes: [Code]) -> Bool {
   any code in codes {
     match code {
       :usual(value) => number(cell) == value
-      :huge(value) => Unbounded.read(cell) == value
+      :huge(value, _) => Unbounded.read(cell) == value
     }
   }
 }
@@ -108,7 +145,7 @@ pub fn amount(cell: Str, codes: [Code]) -> Amount? {
   claim if Number.read(cell) is some(exact) {
     if codes.has(:usual(exact)) or is_coded(cell, codes) {
       succeeds and result is none
-    } else if exact >= 0 {
+    } else if exact >= 0 and not codes.any(code => code.is_near(exact)) {
       succeeds and result?.units == exact.units
     } else {
       fails
@@ -133,9 +170,13 @@ pub fn amount(cell: Str, codes: [Code]) -> Amount? {
   claim if succeeds and result is not none { is_number(cell) }
 
   if is_marked_missing(cell) { return none }
-  if codes.any(code => code is :huge(huge) and Unbounded.read(cell) == huge) { return none }
+  if codes.any(code => code is :huge(huge, _) and Unbounded.read(cell) == huge) { return none }
   value = number(cell) else fail Problem.amount
   if codes.has(:usual(value)) { return none }
   if value < 0 { fail Problem.amount }
+  for code in codes {
+    if code.is_near(value) { fail NearCode { rounded: value, code } }
+  }
+
   Amount.units(value.units)
 }

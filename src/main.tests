@@ -1278,17 +1278,19 @@ test "what main prints with bins matches a plain model" (
   expect_as_model(in_agreement(drawn), readings, bins)
 }
 
-test "named codes give just the report that NA would" (
-  drawn: Forecasts,
-  readings: Observations,
-  first: AnyNumber,
-  second: AnyNumber,
-) with scenarios {
+fn expect_as_na(drawn: [Forecast], readings: [Observation], first: AnyNumber, second: AnyNumber) {
   // A code may be a measured amount too, and then that reading is missing.
   marked = readings.map(each => {
     is_code = each.rain is some(rain) and [first, second].has(AnyNumber(rain))
     Observation { ..each, rain: if is_code { none } else { each.rain } }
   })
+
+  is_near_a_code = marked.any(
+    each => each.rain is some(rain)
+      and [first, second].any(
+        code => (i128(code.units) - rain * 1_000_000).abs() <= code.units / 1_000_000
+      )
+  )
 
   half = readings.size / 2
   scenarios.run(main, autostart: false, () => {
@@ -1298,9 +1300,26 @@ test "named codes give just the report that NA would" (
     write_file("late.csv", reading_file(readings[half..], "{second}00"))
     codes = "--missing {first} --missing={second} --missing {first}"
     ran = run_command("-t 2 early.csv {codes} forecasts.csv late.csv")
-    expect (ran.exit_code, ran.stderr) == (0, "")
-    expect ran == run_command("-t 2 forecasts.csv marked.csv")
+    if is_near_a_code {
+      expect (ran.exit_code, ran.stdout) == (1, "")
+      expect ran.stderr.contains("is within one part in a million of the code")
+    } else {
+      expect (ran.exit_code, ran.stderr) == (0, "")
+      expect ran == run_command("-t 2 forecasts.csv marked.csv")
+    }
   })
+}
+
+test "named codes give just the report that NA would" (
+  drawn: Forecasts,
+  readings: Observations,
+  first: AnyNumber,
+  second: AnyNumber,
+) with scenarios {
+  expect_as_na(drawn, readings, first, second)
+
+  // A code that's drawn is seldom near an amount, as this one is.
+  expect_as_na(drawn, readings, first, 2.000002)
 }
 
 test "giving a file twice gives just the report that giving it once does" (
