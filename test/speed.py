@@ -1,19 +1,22 @@
 #!/usr/bin/env python3
 """Checks that the time that $PROGRAM takes is in proportion to the rows that it's given.
 
-It compares CPU time per row with that of an easy season, so the machine's speed doesn't matter.
+It compares CPU time per row with that of an easy season, and the time for long windows with that for
+short ones, so the machine's speed doesn't matter.
 """
 import os
 import random
 import resource
 import subprocess
 import sys
-from dataclasses import dataclass
+from dataclasses import dataclass, replace
 from datetime import datetime, timedelta
 from functools import cache
+from statistics import median
 
 HOUR, DAY = 60, 24 * 60  # Every length is in minutes.
 MOST_TIMES_SLOWER = 6
+MOST_FOR_LONG_WINDOWS = 2
 
 
 @dataclass
@@ -54,6 +57,12 @@ HARD = [
     Season(days=1, leads=5000, edges=101),
 ]
 
+# Each is compared with the same readings under one-hour windows.
+LONG_WINDOWS = [
+    Season(days=365, reading=1, window=3 * DAY),
+    Season(days=365, reading=1, window=30 * DAY),
+]
+
 
 @cache
 def timestamp(minute):
@@ -92,8 +101,20 @@ def write(name, header, rows, is_shuffled):
         file.writelines(rows)
 
 
-def cpu_seconds(season):
-    command = [os.environ["PROGRAM"], "-t", "0.2", "forecasts.csv", "readings.csv"]
+def write_readings(season):
+    rows = list(reading_rows(season))
+    write("readings.csv", "station,start,end,amount", rows, season.is_shuffled)
+    return len(rows)
+
+
+def write_forecasts(season, name):
+    rows = list(forecast_rows(season))
+    write(name, "station,issued,lead,window,probability", rows, season.is_shuffled)
+    return len(rows)
+
+
+def cpu_seconds(season, forecasts):
+    command = [os.environ["PROGRAM"], "-t", "0.2", forecasts, "readings.csv"]
     if season.edges > 0:
         edges = ",".join(str(at / (season.edges - 1)) for at in range(season.edges))
         command += ["--bins", edges, "--min-count", "10"]
@@ -105,10 +126,16 @@ def cpu_seconds(season):
 
 
 def seconds_per_row(season):
-    readings, forecasts = list(reading_rows(season)), list(forecast_rows(season))
-    write("readings.csv", "station,start,end,amount", readings, season.is_shuffled)
-    write("forecasts.csv", "station,issued,lead,window,probability", forecasts, season.is_shuffled)
-    return min(cpu_seconds(season) for _ in range(2)) / (len(readings) + len(forecasts))
+    rows = write_readings(season) + write_forecasts(season, "forecasts.csv")
+    return min(cpu_seconds(season, "forecasts.csv") for _ in range(2)) / rows
+
+
+def long_window_slowdown(season):
+    short = replace(season, window=HOUR)
+    write_readings(season)
+    write_forecasts(season, "long.csv")
+    write_forecasts(short, "short.csv")
+    return median(cpu_seconds(season, "long.csv") / cpu_seconds(short, "short.csv") for _ in range(5))
 
 
 random.seed(1)
@@ -116,4 +143,7 @@ easy = seconds_per_row(EASY)
 slowdowns = [seconds_per_row(season) / easy for season in HARD]
 for season, times in zip(HARD, slowdowns):
     print(f"{times:.1f} times as long for each row: {season}")
-sys.exit(max(slowdowns) > MOST_TIMES_SLOWER)
+long_slowdowns = [long_window_slowdown(season) for season in LONG_WINDOWS]
+for season, times in zip(LONG_WINDOWS, long_slowdowns):
+    print(f"{times:.1f} times as long as with one-hour windows: {season}")
+sys.exit(max(slowdowns) > MOST_TIMES_SLOWER or max(long_slowdowns) > MOST_FOR_LONG_WINDOWS)
