@@ -6,6 +6,7 @@ short ones, so the machine's speed doesn't matter.
 """
 import os
 import random
+import re
 import resource
 import subprocess
 import sys
@@ -15,6 +16,7 @@ from functools import cache
 from statistics import median
 
 HOUR, DAY = 60, 24 * 60  # Every length is in minutes.
+FLAW_AT = 30 * DAY
 MOST_TIMES_SLOWER = 6
 MOST_FOR_LONG_WINDOWS = 2
 
@@ -34,6 +36,7 @@ class Season:
     is_shuffled: bool = False
     rain: float = 0.1  # in each minute
     edges: int = 0  # for --bins, whose bins are then joined
+    flaw: str = ""  # a gap, missing or overhang, which excludes some windows
 
 
 # Each has far more of something than the easy one does.
@@ -61,6 +64,17 @@ HARD = [
 LONG_WINDOWS = [
     Season(days=365, reading=1, window=3 * DAY),
     Season(days=365, reading=1, window=30 * DAY),
+] + [
+    # Readings that don't overlap, with every outcome that they can give.
+    replace(shape, days=60, reading=1, issued_every=20, window=20 * DAY)
+    for shape in [
+        Season(rain=0),
+        Season(rain=0.000001),
+        Season(flaw="gap"),
+        Season(flaw="missing"),
+        Season(flaw="overhang"),
+        Season(flaw="missing", copies=2, is_shuffled=True),
+    ]
 ]
 
 
@@ -80,11 +94,17 @@ def reading_rows(season):
     for station in range(season.stations):
         for start, length in periods * season.copies:
             amount = round(length * season.rain, 6)
+            if season.flaw == "missing" and start == FLAW_AT:
+                amount = "NA"
+            if season.flaw in ("gap", "overhang") and start == FLAW_AT:
+                continue
+            if season.flaw == "overhang" and start + length == FLAW_AT:
+                length *= 2
             yield f"{station},{timestamp(start)},{timestamp(start + length)},{amount}\n"
 
 
 def forecast_rows(season):
-    """Yields forecasts that can all be scored."""
+    """Yields forecasts that can all be scored, unless the season has a flaw."""
     for station in range(season.stations):
         for start in window_starts(season):
             for lead in range(0, season.leads * season.issued_every, season.issued_every):
@@ -121,7 +141,7 @@ def cpu_seconds(season, forecasts):
     before = resource.getrusage(resource.RUSAGE_CHILDREN)
     report = subprocess.run(command, check=True, stdout=subprocess.PIPE, text=True).stdout
     after = resource.getrusage(resource.RUSAGE_CHILDREN)
-    assert "\nExcluded" not in report
+    assert re.findall(r"\nExcluded \S+ \((\w+)\)", report) == season.flaw.split()
     return after.ru_utime + after.ru_stime - before.ru_utime - before.ru_stime
 
 
