@@ -128,9 +128,14 @@ A file needn't end with a line break. So one that's cut off inside its last numb
 and a last amount of `0.8` that has become `0.` is read as 0. Check that your files are whole.
 
 Everything is held in memory. Eight million forecasts and 2.6 million readings took about 11 seconds
-and 1.4 GB. Each different window is added up once, so many long ones take longer: a season of 24-hour
-windows that start every five minutes, with a reading every minute, takes a second or two for each
-station.
+and 1.4 GB. Where a gauge's readings don't overlap, apart from repeated rows, long windows take no longer
+than short ones, even with gaps and missing readings. A year from ten gauges that report every minute,
+with hourly forecasts for 24, 48 and 72 hours, takes about 2 seconds.
+
+Many long windows are still slow at a gauge where any two different readings overlap, as a daily total
+does with the day's other readings, or where one period is listed with two amounts. There each
+different window is added up reading by reading. A year of 30-day windows that start every hour, with a
+reading every minute, takes about 15 seconds for each such gauge.
 
 ## What's proved
 

@@ -12,9 +12,11 @@ pub data Reading { period: Period, amount: Amount? }
 
 pub type Gauge {
   pub readonly readings: List<Reading>,
-  listed: Coverage,   // by any reading, even a missing one
-  outages: Coverage,  // by the readings that are marked as missing
+  listed: Coverage,          // by any reading, even a missing one
+  outages: Coverage,         // by the readings that are marked as missing
+  rain_before: List<i128>?,  // running totals, or none if any readings overlap
 }
+  claim if @rain_before is some(totals) { are_running_totals(totals, @readings) }
   claim every j in 0..@readings.size {
     every i in 0..j { @readings[i].period.start <= @readings[j].period.start }
   }
@@ -29,18 +31,42 @@ pub type Gauge {
   }
 
 pub fn Gauge.new(take readings: List<Reading>) -> Gauge {
-  claim is_permutation(result.readings, old readings)
+  claim have_same_members(result.readings, old readings)
 
   readings.sort_by(reading => reading.period.start)
+  readings.dedup()  // A repeated row mustn't count as an overlap.
   listed = Coverage(readings.map(reading => reading.period))
   missing = readings.filter(reading => reading.amount is none)
   outages = Coverage(missing.map(reading => reading.period))
-  Gauge { readings, listed, outages }
+  rain_before = running_totals(readings)
+  Gauge { readings, listed, outages, rain_before }
+}
+
+// What was measured before each position, and then in all, in an Amount's units. Returns none if a
+// reading starts before the last has ended.
+fn running_totals(readings: [Reading]) -> List<i128>? {
+  claim if result is some(totals) { are_running_totals(totals, readings) }
+
+  var totals: List<i128> = [0]
+  for at, reading in readings {
+    invariant are_running_totals(totals, readings[..at])
+
+    if at > 0 and reading.period.start < readings[at - 1].period.end { return none }
+    totals.push(totals[at] + (reading.amount?.units else 0))
+  }
+
+  totals
+}
+
+// The position of the first reading that starts inside the window, and the one after the last.
+fn Gauge.positions(self, window: Period) -> (Int, Int) {
+  first = @readings.partition_point(reading => reading.period.start < window.start)
+  after_last = @readings.partition_point(reading => reading.period.start < window.end)
+  (first, after_last)
 }
 
 fn Gauge.starting_inside(self, window: Period) -> [Reading] {
-  first = @readings.partition_point(reading => reading.period.start < window.start)
-  after_last = @readings.partition_point(reading => reading.period.start < window.end)
+  (first, after_last) = @positions(window)
   @readings[first..after_last]
 }
 
@@ -55,6 +81,34 @@ pub spec fn has_run(readings: [Reading], start: Moment, end: Moment, total: Int)
       and last.amount is some(amount)
       and has_run(readings, start, last.period.start, total - amount.units)
   }
+}
+
+// Where no readings overlap, at most one run fits a window, and it has all the rain that's inside.
+// Returns its total, in a time that doesn't depend on its length, or none if there's no such run.
+fn Gauge.sole_total(self, rain_before: [i128], window: Period) -> i128? {
+  proved require are_running_totals(rain_before, @readings)
+  claim every total: i128 {
+    if has_run(@readings, window.start, window.end, total) { result == total }
+  }
+
+  claim if result is some(total) {
+    has_run(@readings, window.start, window.end, total) and every chosen: Choice {
+      if lie_apart(chosen, @readings, window) { rain_in(chosen) <= total }
+    }
+  }
+
+  (first, after_last) = @positions(window)
+  proof every_run_is_the_same(@readings, rain_before, window, first, after_last)
+  fits = first < after_last
+    and @readings[first].period.start == window.start
+    and @readings[after_last - 1].period.end == window.end
+    and @listed.covers(window)
+    and not @outages.overlaps(window)
+  if not fits { return none }
+
+  proof difference_is_a_run(@readings, rain_before, window, first, after_last - 1)
+  proof difference_is_the_most(@readings, rain_before, window, first, after_last)
+  rain_before[after_last] - rain_before[first]
 }
 
 // The least and the most that any run of readings adds up to, in an Amount's units. They differ
@@ -247,6 +301,11 @@ pub fn Gauge.outcome(self, window: Period, threshold: Amount) -> Outcome {
   claim if result is :dry { not has_rain_inside(@readings, window, threshold) }
 
   proof scored_was_measured(@readings, window, threshold)
+  if @rain_before is some(rain_before) {
+    total = @sole_total(rain_before, window) else return :excluded(@misfit(window))
+    return if total >= threshold.units { :wet } else { :dry }
+  }
+
   totals = @totals(window) else return :excluded(@misfit(window))
   if totals.least >= threshold.units {
     :wet

@@ -121,10 +121,14 @@ fn model_outcome(rows: [Row], start: Int, end: Int, threshold: Int) -> Outcome {
   }
 }
 
-test "every window's outcome matches a search of all the runs and sets" (rows: List<Row>) {
-  gauge = Gauge(
+fn gauge_of(rows: [Row]) -> Gauge {
+  Gauge(
     rows.map(row => fell(row.start, row.start + row.length, row.rain.map(rain => Amount(rain))))
   )
+}
+
+fn expect_as_model(rows: [Row]) {
+  gauge = gauge_of(rows)
   for start in 0..6 {
     for end in start + 1..=7 {
       for threshold in 1..=3 {
@@ -133,4 +137,24 @@ test "every window's outcome matches a search of all the runs and sets" (rows: L
       }
     }
   }
+}
+
+test "every window's outcome matches a search of all the runs and sets" (rows: List<Row>) {
+  expect_as_model(rows)
+}
+
+fn are_apart(a: Row, b: Row) -> Bool {
+  a.start + a.length <= b.start or b.start + b.length <= a.start
+}
+
+test "rows that only overlap their repeats have running totals, which match it too" (
+  drawn: List<Row>,
+) {
+  var rows = List<Row>()
+  for row in drawn + drawn[..drawn.size / 2] {
+    if rows.all(kept => kept == row or are_apart(kept, row)) { rows.push(row) }
+  }
+
+  expect gauge_of(rows).rain_before is not none
+  expect_as_model(rows)
 }

@@ -52,10 +52,12 @@ HARD = [
     Season(days=1, stations=30_000, reading=DAY, window=DAY),
     Season(days=1, leads=5000),
     Season(stations=100, probabilities=1_000_000),
-    # These windows are dry, though no reading is 0, so each is searched for rain inside it.
+    # These windows are dry, though no reading is 0. Beside totals, each is searched for rain.
     Season(reading=1, leads=60, window=DAY, has_totals=True, rain=0.000001),
     Season(days=90, reading=1, issued_every=30 * DAY, window=30 * DAY, rain=0.000001),
+    Season(days=90, reading=1, issued_every=30 * DAY, window=30 * DAY, has_totals=True, rain=1e-6),
     Season(copies=50, leads=100, window=DAY, rain=0.000001),
+    Season(copies=50, leads=100, window=DAY, has_totals=True, rain=0.000001),
     Season(stations=100, probabilities=1_000_000, edges=10_001),
     Season(days=1, leads=5000, edges=101),
 ]

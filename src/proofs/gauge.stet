@@ -217,3 +217,149 @@ proof fn run_lies_apart(
       and rain_in(Choice { readings: [] }) == 0
   }
 }
+
+// Says that each reading has ended by the time that any later one starts.
+spec fn are_in_sequence(readings: [Reading]) -> Bool {
+  every j in 0..readings.size {
+    every i in 0..j { readings[i].period.end <= readings[j].period.start }
+  }
+}
+
+spec fn are_running_totals(totals: [i128], readings: [Reading]) -> Bool {
+  are_in_sequence(readings) and totals.size == readings.size + 1 and every at in 0..readings.size {
+    totals[at + 1] == totals[at] + (readings[at].amount?.units else 0)
+  }
+}
+
+// Says that the readings which start before the instant are just those before this position.
+spec fn is_position_of(position: Int, readings: [Reading], instant: Moment) -> Bool {
+  0 <= position <= readings.size
+    and every at in 0..readings.size { (at < position) == (readings[at].period.start < instant) }
+}
+
+// Where no readings overlap, a run has to take in all those that start inside it.
+proof fn run_is_a_difference(
+  readings: [Reading],
+  totals: [i128],
+  start: Moment,
+  end: Moment,
+  first: Int,
+  after_last: Int,
+  total: Int,
+) {
+  require are_running_totals(totals, readings), has_run(readings, start, end, total)
+  require is_position_of(first, readings, start), is_position_of(after_last, readings, end)
+  claim total == totals[after_last] - totals[first]
+  claim if start < end {
+    first < after_last
+      and readings[first].period.start == start
+      and readings[after_last - 1].period.end == end
+  } else {
+    first == after_last
+  }
+
+  decreases after_last
+
+  if start < end {
+    prove after_last > 0
+    last = readings[after_last - 1]
+    spec before = total - (last.amount?.units else 0)
+    prove last.period.end == end and has_run(readings, start, last.period.start, before)
+    run_is_a_difference(readings, totals, start, last.period.start, first, after_last - 1, before)
+  }
+}
+
+proof fn run_has_no_flaw(readings: [Reading], window: Period, total: Int) {
+  require are_in_sequence(readings), has_run(readings, window.start, window.end, total)
+  claim is_listed(readings, window) and not has_outage(readings, window)
+
+  prove every instant: Moment {
+    if window.start <= instant < window.end { is_measured(readings, window, instant) }
+  } by {
+    run_has_no_hole(readings, window, window.end, total, instant)
+  }
+}
+
+proof fn every_run_is_the_same(
+  readings: [Reading],
+  totals: [i128],
+  window: Period,
+  first: Int,
+  after_last: Int,
+) {
+  require are_running_totals(totals, readings), is_position_of(first, readings, window.start)
+  require is_position_of(after_last, readings, window.end)
+  claim every total: i128 {
+    if has_run(readings, window.start, window.end, total) {
+      total == totals[after_last] - totals[first]
+        and first < after_last
+        and readings[first].period.start == window.start
+        and readings[after_last - 1].period.end == window.end
+        and is_listed(readings, window)
+        and not has_outage(readings, window)
+    }
+  } by {
+    run_is_a_difference(readings, totals, window.start, window.end, first, after_last, total)
+    run_has_no_flaw(readings, window, total)
+  }
+}
+
+proof fn difference_is_a_run(
+  readings: [Reading],
+  totals: [i128],
+  window: Period,
+  first: Int,
+  last: Int,
+) {
+  require are_running_totals(totals, readings), 0 <= first <= last < readings.size
+  require is_listed(readings, window), not has_outage(readings, window)
+  require readings[first].period.start == window.start, readings[last].period.end <= window.end
+  claim has_run(readings, window.start, readings[last].period.end, totals[last + 1] - totals[first])
+  decreases last
+
+  prove readings[last].amount is not none
+
+  if first < last {
+    prove readings[last - 1].period.end == readings[last].period.start
+    difference_is_a_run(readings, totals, window, first, last - 1)
+  }
+}
+
+proof fn choice_is_at_most_a_difference(
+  readings: [Reading],
+  totals: [i128],
+  window: Period,
+  first: Int,
+  after_last: Int,
+  chosen: Choice,
+) {
+  require are_running_totals(totals, readings), 0 <= first <= after_last <= readings.size
+  require lie_apart(chosen, readings[first..after_last], window)
+  claim rain_in(chosen) <= totals[after_last] - totals[first]
+  decreases after_last
+
+  if first == after_last { return }
+  if chosen.readings.find(readings[after_last - 1]) is some(at) {
+    others = Choice { readings: chosen.readings.without(at) }
+    prove rain_in(others) == rain_in(chosen) - (readings[after_last - 1].amount?.units else 0)
+    choice_is_at_most_a_difference(readings, totals, window, first, after_last - 1, others)
+  } else {
+    choice_is_at_most_a_difference(readings, totals, window, first, after_last - 1, chosen)
+  }
+}
+
+proof fn difference_is_the_most(
+  readings: [Reading],
+  totals: [i128],
+  window: Period,
+  first: Int,
+  after_last: Int,
+) {
+  require are_running_totals(totals, readings), is_position_of(first, readings, window.start)
+  require is_position_of(after_last, readings, window.end), first <= after_last
+  claim every chosen: Choice {
+    if lie_apart(chosen, readings, window) { rain_in(chosen) <= totals[after_last] - totals[first] }
+  } by {
+    choice_is_at_most_a_difference(readings, totals, window, first, after_last, chosen)
+  }
+}
