@@ -961,6 +961,23 @@ test "an amount that equals a code is missing, however near another it is" with 
   )
 }
 
+test "an option that takes one value can't be given twice, in any spelling" with scenarios {
+  (options, name) = each(
+    ("-t 0.2 --threshold 5", "--threshold"),
+    ("-t 0.2 -t 5", "--threshold"),
+    ("-t junk -t 5", "--threshold"),
+    ("-t 5 -t junk", "--threshold"),
+    ("--threshold=5 readings.csv -t5", "--threshold"),
+    ("-t 1 --bins 2 --bins 2", "--bins"),
+    ("--bins=junk -t 1 --bins 0,0.5,1", "--bins"),
+    ("-t 1 --bins 2 --min-count 3 --min-count=3", "--min-count"),
+  )
+  with_example(() => {
+    expect run_command("{options} forecasts.csv readings.csv")
+      == stopped(2, "{name} was given twice (see --help)")
+  })
+}
+
 // A small world, in which forecasts and readings often meet. Each type has few values.
 type Station = ayr | kew
 type Hour = Int where 0 <= it <= 2
