@@ -39,7 +39,8 @@ A reading that reaches outside the window is no evidence either way, since its r
 there: a total of 0 for 06:00 to 18:00 is still dry beside a 5 for 17:00 to 19:00.
 
 The exit code is 1 for bad data, 2 for a wrong option or an unreadable file, and 3 if the report
-couldn't be written.
+couldn't be written. Giving `--threshold`, `--bins` or `--min-count` more than once is a wrong option,
+even with the same value.
 
 ## Bins
 

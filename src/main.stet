@@ -116,7 +116,7 @@ fn main() -> u8 {
 
   claim if result == 0 { print_report returned _ or cli.read<Options> failed _ }
 
-  options = cli.read<Options>("brier") catch e { return cli.report(e) }
+  options = cli.read<Options>("brier", reject_repeats: true) catch e { return cli.report(e) }
   archive = load(options.files, options.missing) catch failure {
     return match failure {
       :bad_input(message) => stop(1, message)
