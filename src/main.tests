@@ -978,6 +978,28 @@ test "an option that takes one value can't be given twice, in any spelling" with
   })
 }
 
+fn stopped_by_second_probability(later: Str, first: Str) -> CommandResult {
+  stopped(
+    1,
+    "{later}: the forecast at {first} has the same station, time of issue, lead and window, "
+      + "but a different probability",
+  )
+}
+
+test "a second probability is refused with the first row that listed its forecast" with scenarios {
+  header = "station,issued,lead,window,probability\n"
+  with_rows([], ["Kew,2026-03-02T06:00Z,2026-03-02T18:00Z,1.0"], () => {
+    write_file(
+      "february.csv",
+      "{header}Kew,2026-02-28T06:00Z,24,12,0.1\nKew,2026-03-01T06:00Z,24,12,0.8\n",
+    )
+    write_file("again.csv", "{header}Kew,2026-03-01T06:00Z,24,12,0.80\n")
+    write_file("march.csv", "{header}Kew,2026-03-01T07:00+01:00,1d,720m,0.7\n")
+    expect run_command("--threshold 0.2 february.csv again.csv readings.csv march.csv")
+      == stopped_by_second_probability("march.csv:2", "february.csv:3")
+  })
+}
+
 // A small world, in which forecasts and readings often meet. Each type has few values.
 type Station = ayr | kew
 type Hour = Int where 0 <= it <= 2
