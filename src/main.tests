@@ -1384,16 +1384,27 @@ test "giving a file twice gives just the report that giving it once does" (
   })
 }
 
-test "the run stops at the first row that gives a forecast a second probability" (drawn: Forecasts)
-    with scenarios {
-  agreed = in_agreement(drawn)
+test "the run stops at the first row that gives a forecast a second probability, and names both" (
+  drawn: Forecasts,
+  position: u8,
+) with scenarios {
+  // The rows are in two files, and blank lines set the second one's apart from their positions.
+  cut = Int(position) % (drawn.size + 1)
+  places = List.filled_by(drawn.size, at => if at < cut {
+    "z.csv:{at + 2}"
+  } else {
+    "a.csv:{2 * (at - cut) + 3}"
+  })
+
   scenarios.run(main, autostart: false, () => {
-    write_file("forecasts.csv", forecast_file(drawn))
-    ran = run_command("-t 2 forecasts.csv")
+    write_file("z.csv", forecast_file(drawn[..cut]))
+    write_file("readings.csv", example_readings)
+    write_file("a.csv", forecast_file(drawn[cut..]).replace("\n", "\n\n"))
+    ran = run_command("-t 2 z.csv readings.csv a.csv")
     for at, each in drawn {
-      if each == agreed[at] { continue }
-      expect (ran.exit_code, ran.stdout) == (1, "")
-      expect ran.stderr.starts_with("brier: forecasts.csv:{at + 2}: an earlier forecast has ")
+      first = drawn.find_where(other => is_repeat_of(each, other)) else panic("it repeats itself")
+      if each == drawn[first] { continue }
+      expect ran == stopped_by_second_probability(places[at], places[first])
       return
     }
 
