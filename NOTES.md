@@ -1,10 +1,6 @@
 # Notes
 
 ## Open questions about the spec
-- What if a forecast is listed again with a different probability, as after a correction? The ticket
-  on repeats doesn't say. It still stops the run, at the later row. Keeping either one would be a
-  guess (rule 7), and would make the scores depend on the order of the files. Keeping both would count
-  one forecast twice (rule 3).
 - Should every cell with a line break stop the run? Stray quotes can still join two rows in a cell with
   too few commas to be refused, if they're in three different columns, as in `",","` above `a,",a`, or
   in the header. That goes against rule 16, but such a cell can't be told from a real note of two

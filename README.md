@@ -94,7 +94,8 @@ Files may overlap, as monthly downloads often do. A forecast that's listed more 
 or in several, counts as one, and repeated readings are harmless too. Two rows are the same forecast
 if they have the same station, time of issue, lead and window, however the times and lengths are
 spelled. If their probabilities differ, the run stops at the later row, since the command can't tell
-which you meant.
+which you meant. The message also gives the first row that listed that forecast, taking the files in
+the order given.
 
     station,start,end,amount
     Kew,2026-03-02T06:00Z,2026-03-02T12:00Z,0.1
@@ -129,7 +130,7 @@ A file needn't end with a line break. So one that's cut off inside its last numb
 and a last amount of `0.8` that has become `0.` is read as 0. Check that your files are whole.
 
 Everything is held in memory. Eight million forecasts and 2.6 million readings took about 11 seconds
-and 1.4 GB. Where a gauge's readings don't overlap, apart from repeated rows, long windows take no longer
+and 1.5 GB. Where a gauge's readings don't overlap, apart from repeated rows, long windows take no longer
 than short ones, even with gaps and missing readings. A year from ten gauges that report every minute,
 with hourly forecasts for 24, 48 and 72 hours, takes about 2 seconds.
 
@@ -211,7 +212,7 @@ threshold and bins that were given
 - That each row's cells come from the file unchanged, and from the right columns, and that nothing
   changes a stored value while later rows are loaded.
 - That good files are accepted, even with repeats, that the header tells forecasts from readings, and
-  that a refusal points to the right line and has the right exit code.
+  that a refusal points to the right files and lines and has the right exit code.
 - Reading times, lengths of time and the options' values, and reading a number that has more than six
   places or is a trillion or more.
 - That a whole report with named codes is the one that `NA` would give, and that one with a file given

@@ -12,16 +12,23 @@ pub data Target { station: Text, lead: Duration, window: Period }
 // What one row of a forecast file says.
 pub data Listing { target: Target, probability: Probability }
 
+// A forecast's probability, with the file and line that first listed it.
+pub data Stated { probability: Probability, file: Frozen<Text>, line: Int }
+
 pub type Archive {
-  pub readonly forecasts: Map<Target, Probability> = Map(),
+  pub readonly forecasts: Map<Target, Stated> = Map(),
   pub readonly readings: Map<Text, List<Reading>> = Map(),           // by station
   pub readonly listings: ProofOnly<List<Listing>> = proof_only([]),  // with all their repeats
 }
   claim every _, readings in @readings { not readings.is_empty() }
 
   // The forecasts are just those that were listed, and no row's probability is overruled.
-  claim every listing in @listings { @forecasts.get(listing.target) == listing.probability }
-  claim every target, probability in @forecasts { @listings.has(Listing { target, probability }) }
+  claim every listing in @listings {
+    @forecasts.get(listing.target)?.probability == listing.probability
+  }
+  claim every target, stated in @forecasts {
+    @listings.has(Listing { target, probability: stated.probability })
+  }
 
 pub spec fn Archive.readings_at(self, station: Str) -> [Reading] {
   if @readings.get(station) is some(readings) { readings } else { [] }
@@ -59,7 +66,7 @@ spec fn hides_no_row(text: Str) -> Bool {
 pub fn Archive.new() -> Archive { Archive {} }
 
 // An amount that equals one of the codes is a missing reading.
-pub fn Archive.add_file(edit self, text: Str, codes: [Code]) {
+pub fn Archive.add_file(edit self, name: Str, text: Str, codes: [Code]) {
   // No row is skipped, and none replaces another.
   claim if succeeds {
     @row_count() == (old self).row_count() + rows_below_header(text)
@@ -71,12 +78,12 @@ pub fn Archive.add_file(edit self, text: Str, codes: [Code]) {
   // Every reading is checked against all the codes.
   claim before Archive.add_reading(_, _, checked) { checked == codes }
 
-  @add_rows(text, codes) catch csv.ParseError(e) {
+  @add_rows(Frozen.of(copy name), text, codes) catch csv.ParseError(e) {
     fail BadInput { line: e.line, message: "{e.kind.message()}" }
   }
 }
 
-fn Archive.add_rows(edit self, text: Str, codes: [Code]) {
+fn Archive.add_rows(edit self, file: Frozen<Text>, text: Str, codes: [Code]) {
   claim if succeeds {
     @row_count() == (old self).row_count() + rows_below_header(text)
   }
@@ -106,7 +113,7 @@ fn Archive.add_rows(edit self, text: Str, codes: [Code]) {
     }
 
     match kind {
-      :forecasts => @add_forecast(row)
+      :forecasts => @add_forecast(file, row)
       :readings => @add_reading(row, codes)
     }
   }
@@ -158,7 +165,7 @@ spec fn cell_in(row: Row, column: Str) -> Str {
   }
 }
 
-fn Archive.add_forecast(edit self, row: Row) {
+fn Archive.add_forecast(edit self, file: Frozen<Text>, row: Row) {
   claim if succeeds { @row_count() == (old self).row_count() + 1 }
   claim identical(@readings, old @readings)
 
@@ -181,8 +188,12 @@ fn Archive.add_forecast(edit self, row: Row) {
       identical(@forecasts, old @forecasts)
     } else {
       @forecasts.entry_list()
-        == (old @forecasts).entry_list()
-          + [MapEntry { key: added.target, value: added.probability }]
+        == (old @forecasts).entry_list() + [
+          MapEntry {
+            key: added.target,
+            value: Stated { probability: added.probability, file, line: row.line },
+          },
+        ]
     }
   }
 
@@ -200,11 +211,12 @@ fn Archive.add_forecast(edit self, row: Row) {
   target = Target { station, lead, window: Period { start, end } }
 
   // A repeat is harmless, but to choose between two probabilities would be a guess.
-  if @forecasts.get_or_insert(target, probability) != probability {
+  first = @forecasts.get_or_insert(target, Stated { probability, file, line: row.line })
+  if first.probability != probability {
     fail bad_row(
       row,
-      "an earlier forecast has the same station, time of issue, lead and window, "
-        + "but a different probability",
+      "the forecast at {first.file.value}:{first.line} has the same station, time of issue, "
+        + "lead and window, but a different probability",
     )
   }
 

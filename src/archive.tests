@@ -3,13 +3,17 @@ const reading_header = "station,start,end,amount\n"
 
 fn load(files: [Text]) -> Archive {
   var archive = Archive()
-  for file in files { archive.add_file(file, []) }
+  for at, file in files { archive.add_file("{at + 1}.csv", file, []) }
   archive
 }
 
 fn refusal(files: [Text]) -> Text {
   _ = load(files) catch e { return "{e.line}: {e.message}" }
   "accepted"
+}
+
+fn Archive.probabilities(self) -> Map<Target, Probability> {
+  Map.of_pairs(@forecasts.map((target, stated) => (target, stated.probability)))
 }
 
 fn hours(start: Int, end: Int) -> Period {
@@ -19,7 +23,7 @@ fn hours(start: Int, end: Int) -> Period {
 test "a window starts its lead time after issue" {
   archive = load(["{forecast_header}Kew,1970-01-01T06:00Z,24,12,0.3\n"])
   target = Target { station: "Kew", lead: 24h, window: hours(30, 42) }
-  expect archive.forecasts == Map.of_pairs([(target, Probability.units(300_000))])
+  expect archive.probabilities() == Map.of_pairs([(target, Probability.units(300_000))])
 }
 
 test "readings are gathered by station from every file" {
@@ -194,7 +198,7 @@ test "a forecast that's listed again is kept once, however it's spelled" {
 test "a forecast can't be given two probabilities, however it's spelled" {
   probability = each("0.4", "0.300001", "0")
   again = "Kew,2026-03-01T01:00+01:00,1d,6,{probability}\n"
-  message = "an earlier forecast has the same station, time of issue, lead and window, "
+  message = "the forecast at 1.csv:2 has the same station, time of issue, lead and window, "
     + "but a different probability"
   expect refusal([kew_forecast, "{forecast_header}{again}"]) == "2: {message}"
   expect refusal(["{forecast_header}{again}", kew_forecast]) == "2: {message}"

@@ -54,7 +54,7 @@ fn load(files: [cli.File], codes: [Code]) -> Archive {
     files.get(io.read_text.calls.size) is some(file) and path == file.path()
   }
 
-  claim before Archive.add_file(_, text, missing) {
+  claim before Archive.add_file(_, _, text, missing) {
     missing == codes and last io.read_text returned contents and contents == text
   }
 
@@ -68,7 +68,7 @@ fn load(files: [cli.File], codes: [Code]) -> Archive {
     invariant io.read_text.calls.size == at and archive.row_count() == rows_read()
 
     text = io.read_text(file.path()) catch e { fail Failure.unreadable("{e.unquoted()}") }
-    archive.add_file(text, codes) catch BadInput { line, message } {
+    archive.add_file(file.text(), text, codes) catch BadInput { line, message } {
       fail Failure.bad_input("{file.text()}:{line}: {message}")
     }
   }

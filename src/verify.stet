@@ -1,7 +1,7 @@
 // Pairs each forecast with what its station's gauge saw, and scores the pairs by lead time.
 part proofs/verify
 
-import ./archive { Archive, Target }
+import ./archive { Archive, Stated, Target }
 import ./bins { Bin, Binning }
 import ./gauge { Amount, Exclusion, Gauge, Outcome }
 import ./periods { Period }
@@ -17,14 +17,14 @@ pub data Case {
 
 // A forecast, with what all the readings of its own station say of its window.
 pub spec fn case_of(
-  forecast: MapEntry<Target, Probability>,
+  forecast: MapEntry<Target, Stated>,
   archive: Archive,
   threshold: Amount,
 ) -> Case {
   Case {
     lead: forecast.key.lead,
     window_length: forecast.key.window.end - forecast.key.window.start,
-    probability: forecast.value,
+    probability: forecast.value.probability,
     outcome: gauge.outcome_of(
       archive.readings_at(forecast.key.station),
       forecast.key.window,
@@ -51,20 +51,22 @@ pub proof fn repeats_are_ignored(once: Archive, again: Archive, threshold: Amoun
   require have_same_rows(once, again)
   claim is_permutation(cases_of(once, threshold), cases_of(again, threshold))
 
-  permutation_of_equal_maps(once.forecasts, again.forecasts)
-  prove every forecast in again.forecasts.entry_list() {
-    case_of(forecast, once, threshold) == case_of(forecast, again, threshold)
+  same_targets_are_a_permutation(once.forecasts, again.forecasts)
+  prove every target in again.forecasts.keys() {
+    case_for(target, once, threshold) == case_for(target, again, threshold)
   } by {
     gauge.order_is_ignored(
-      once.readings_at(forecast.key.station),
-      again.readings_at(forecast.key.station),
-      forecast.key.window,
+      once.readings_at(target.station),
+      again.readings_at(target.station),
+      target.window,
       threshold,
     )
   }
 
+  prove cases_of(once, threshold)
+    == once.forecasts.keys().map(target => case_for(target, once, threshold))
   prove cases_of(again, threshold)
-    == again.forecasts.entry_list().map(forecast => case_of(forecast, once, threshold))
+    == again.forecasts.keys().map(target => case_for(target, once, threshold))
 }
 
 fn gauges_by_station(archive: Archive) -> Map<Text, Gauge> {
@@ -111,10 +113,10 @@ fn judge(archive: Archive, threshold: Amount) -> List<Case> {
   claim result == cases_of(archive, threshold)
 
   outcomes = outcomes_by_window(archive, threshold)
-  archive.forecasts.map((target, probability) => Case {
+  archive.forecasts.map((target, stated) => Case {
     lead: target.lead,
     window_length: target.window.end - target.window.start,
-    probability,
+    probability: stated.probability,
     outcome: outcomes[(target.station[..], target.window)],
   })
 }
@@ -335,7 +337,7 @@ fn score_leads(cases: [Case], binning: Binning?) -> List<LeadResult> {
 pub spec fn count_measured(archive: Archive, lead: Duration, stated: Probability) -> Int {
   archive.forecasts.entry_list().count(
     forecast => forecast.key.lead == lead
-      and forecast.value == stated
+      and forecast.value.probability == stated
       and gauge.is_fully_measured(archive.readings_at(forecast.key.station), forecast.key.window)
   )
 }

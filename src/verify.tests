@@ -8,8 +8,12 @@ const readings = """
 
 fn load(forecasts: [Text]) -> Archive {
   var archive = Archive()
-  archive.add_file(readings, [])
-  archive.add_file("station,issued,lead,window,probability\n" + forecasts.join("\n"), [])
+  archive.add_file("readings.csv", readings, [])
+  archive.add_file(
+    "forecasts.csv",
+    "station,issued,lead,window,probability\n" + forecasts.join("\n"),
+    [],
+  )
   archive
 }
 
