@@ -49,8 +49,6 @@ fn running_totals(readings: [Reading]) -> List<i128>? {
 
   var totals: List<i128> = [0]
   for at, reading in readings {
-    invariant are_running_totals(totals, readings[..at])
-
     if at > 0 and reading.period.start < readings[at - 1].period.end { return none }
     totals.push(totals[at] + (reading.amount?.units else 0))
   }

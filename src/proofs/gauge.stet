@@ -261,10 +261,8 @@ proof fn run_is_a_difference(
   decreases after_last
 
   if start < end {
-    prove after_last > 0
     last = readings[after_last - 1]
     spec before = total - (last.amount?.units else 0)
-    prove last.period.end == end and has_run(readings, start, last.period.start, before)
     run_is_a_difference(readings, totals, start, last.period.start, first, after_last - 1, before)
   }
 }
@@ -317,9 +315,8 @@ proof fn difference_is_a_run(
   claim has_run(readings, window.start, readings[last].period.end, totals[last + 1] - totals[first])
   decreases last
 
-  prove readings[last].amount is not none
-
   if first < last {
+    // Any time between two neighbors would be a gap.
     prove readings[last - 1].period.end == readings[last].period.start
     difference_is_a_run(readings, totals, window, first, last - 1)
   }
@@ -341,7 +338,6 @@ proof fn choice_is_at_most_a_difference(
   if first == after_last { return }
   if chosen.readings.find(readings[after_last - 1]) is some(at) {
     others = Choice { readings: chosen.readings.without(at) }
-    prove rain_in(others) == rain_in(chosen) - (readings[after_last - 1].amount?.units else 0)
     choice_is_at_most_a_difference(readings, totals, window, first, after_last - 1, others)
   } else {
     choice_is_at_most_a_difference(readings, totals, window, first, after_last - 1, chosen)
