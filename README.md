@@ -217,6 +217,8 @@ threshold and bins that were given
   places or is a trillion or more.
 - That a whole report with named codes is the one that `NA` would give, and that one with a file given
   twice is the one that giving it once would give.
+- That long windows take no longer than short ones where readings don't overlap, and that an option
+  which is given twice is refused.
 - That the report leaves nothing out: every lead time is in the summary and has a section, with all its
   table's rows and its exclusions, and every station that has forecasts but no readings is named.
 - That the report shows the results correctly: which number goes in which column, which counts a
