@@ -124,7 +124,8 @@ unit such as millimetres: in metres, `4e-7` is read as 0.
 Two stray quotes, such as ditto marks in a column of notes, make one cell of all the rows between them.
 So a quoted cell stops the run if it holds both a line break and at least as many commas as separate
 the header's columns: five, if there are six columns. That goes for any column of any row, even the
-header, and even for a real note. Any other quoted cell is read as it stands.
+header, and even for a real note. Any other quoted cell is read as it stands, so stray quotes in the
+header, or in three different columns, can still go unnoticed.
 
 A file needn't end with a line break. So one that's cut off inside its last number can't be detected,
 and a last amount of `0.8` that has become `0.` is read as 0. Check that your files are whole.
@@ -149,7 +150,7 @@ Getting the cells from the file, and printing the results in the right places, a
 - Every file on the command line is read. If one can't be read, or a row is refused, no report is
   printed. Otherwise the number of rows loaded is the number in the files, including repeats.
 - No cell of a file that's loaded has both a line break and as many commas as separate its header's
-  columns, so none holds a whole row.
+  columns.
 - Loading a row stores the values that its cells were read as, under its own station, and changes
   nothing else. A forecast's window starts exactly its lead time after issue.
 - Every forecast that's loaded is kept just once, however often it's listed, and no other is kept. All
