@@ -1,42 +1,33 @@
 # Notes
 
-## Open questions about the spec
-- Should every cell with a line break stop the run? Stray quotes can still join two rows in a cell with
-  too few commas to be refused, if they're in three different columns, as in `",","` above `a,",a`, or
-  in the header. That goes against rule 16, but such a cell can't be told from a real note of two
-  lines, which has to be read. So it's read.
-
 ## Rules that must always hold
 1. A forecast is scored only when readings from its own station cover its exact window, with no gap
    and no overhang. If they do, and they agree on whether it rained, it is scored.
 2. A missing observation never passes for dry weather, and no rain is counted twice.
-3. Every forecast is counted once, however often it's listed, under its own lead time: either scored,
-   or excluded and tallied.
-4. The reliability table shows how often each stated probability was scored, or with `--bins` each
-   bin, and how often it rained.
-5. The Brier score is the mean squared gap between probability and outcome.
-6. Reliability minus resolution plus uncertainty matches the score, apart from rounding.
-7. Input that can't be understood stops the run and is pointed out. It's never skipped or guessed at.
-8. Adding a measured reading never moves a forecast from `missing` to `overhang`.
-9. No window is scored dry when readings inside it, with no time counted twice, measured enough to
+3. No window is scored dry when readings inside it, with no time counted twice, measured enough to
    count as rain.
-10. A file with named codes gives just the report that it would give with `NA` in their place.
-11. Every scored forecast is counted in exactly one bin, the one whose edges hold its probability.
-12. Bins never change the Brier score, uncertainty or an exclusion, and rule 6 holds with them too.
-13. With `--min-count K`, no bin has fewer than K scored forecasts, unless it's its lead time's only
-    bin.
-14. Giving a file twice gives just the report that giving it once does.
-15. Only a repeat is merged. Forecasts that differ in station, time of issue, lead or window are
-    separate, even if they cover the same hours.
-16. No row vanishes inside another row's cell.
-17. An amount within one part in a million of a named code never counts as measured.
+4. Adding a measured reading never moves a forecast from `missing` to `overhang`.
+5. A file with named codes gives just the report that it would give with `NA` in their place, and an
+   amount within one part in a million of a named code never counts as measured.
+6. Every forecast is counted once, under its own lead time: either scored, or excluded and tallied.
+   That holds however often it's listed, so giving a file twice gives just the report that giving it
+   once does. Only a repeat is merged: forecasts that differ in station, time of issue, lead or window
+   are separate, even if they cover the same hours.
+7. The reliability table counts every scored forecast in exactly one row: that of its stated
+   probability, or with `--bins` that of the bin whose edges hold it. Each row shows how many were
+   scored, and how often it rained.
+8. With `--min-count K`, no bin has fewer than K scored forecasts, unless it's its lead time's only
+   bin.
+9. The Brier score is the mean squared gap between probability and outcome.
+10. Reliability minus resolution plus uncertainty matches the score, apart from rounding, with bins or
+    without. Bins never change the Brier score, uncertainty or an exclusion.
+11. Input that can't be understood stops the run and is pointed out. It's never skipped or guessed at.
+12. No row vanishes inside a quoted cell that has a line break and enough commas for a row, since such
+    a cell stops the run. One with a line break and too few commas is read, so stray quotes in the
+    header, or in three different columns, can still join rows unnoticed.
 
 ## Other rules that a user would notice
-- A total that equals the threshold is rain, as in "0.2 mm or more".
 - A lead time pools windows of different lengths, and the report names the lengths.
-- A gauge's readings may overlap, as hourly amounts and daily totals do. Any run of measured readings
-  that fits the window exactly will do. If one run says wet and another says dry, the forecast is
-  excluded as a conflict.
 - A repeated forecast's values are compared once they're read and rounded, so `0.7999999999999999`
   repeats `0.8`. Two different probabilities stop the run even if the forecast would be excluded.
 - Station names have to match exactly, apart from spaces around them. Column names ignore case.
@@ -44,16 +35,9 @@
 - A line break in a quoted cell is LF or CR LF. A CR alone isn't one, since it never ends a row.
 - A station with forecasts but no readings is named at the end of the report, and its forecasts are
   excluded as gaps. Files with no forecasts at all are an error.
-- When no run of measured readings fits a window, the reason is the first of these that applies:
-  1. `gap`: some of the window has no reading listed.
-  2. `missing`: a reading that's marked as missing shares some time with the window, whatever other
-     readings cover that time. One that only touches the window's start or end shares none.
-  3. `overhang`.
-- A window that measured readings fit is scored, or excluded as a conflict, whatever is marked as
-  missing. So a period that's listed both as 0 and as `NA` is dry.
+- A missing reading that only touches a window's start or end shares no time with it.
 - Readings inside a window can only turn it from dry to a conflict. A wet total stands though a longer
   one is 0, and a window that no run fits keeps its reason, however much rain is inside it.
-- Without `--bins`, the reliability table has a row for each distinct probability.
 - A table's probabilities or edges all have the fewest places that round none of them, and at least
   two. Only the edges that are left after joining count.
 - Scores, means and frequencies are rounded to four places, and a half upward. The three parts and
