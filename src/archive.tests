@@ -1,5 +1,4 @@
-const forecast_header = "station,issued,lead,window,probability\n"
-const reading_header = "station,start,end,amount\n"
+import ./testing/samples { forecast_header, hours, reading_header }
 
 fn load(files: [Text]) -> Archive {
   var archive = Archive()
@@ -14,10 +13,6 @@ fn refusal(files: [Text]) -> Text {
 
 fn Archive.probabilities(self) -> Map<Target, Probability> {
   Map.of_pairs(@forecasts.map((target, stated) => (target, stated.probability)))
-}
-
-fn hours(start: Int, end: Int) -> Period {
-  Period { start: Moment.epoch() + start * 1h, end: Moment.epoch() + end * 1h }
 }
 
 test "a window starts its lead time after issue" {

@@ -1,8 +1,6 @@
-fn edges(text: Str) -> Edges { Edges.read(text) else panic("these are edges") }
+import ./testing/samples { row }
 
-fn row(probability: Probability, forecasts: Int, wet: Int) -> Row {
-  Row { probability, forecasts, wet }
-}
+fn edges(text: Str) -> Edges { Edges.read(text) else panic("these are edges") }
 
 test "a whole number makes even bins, whose edges are rounded to six places" {
   expect edges("1").values == [0, 1]

@@ -1,6 +1,4 @@
-fn hours(start: Int, end: Int) -> Period {
-  Period { start: Moment.epoch() + start * 1h, end: Moment.epoch() + end * 1h }
-}
+import ./testing/samples { hours }
 
 fn fell(start: Int, end: Int, amount: Amount?) -> Reading {
   Reading { period: hours(start, end), amount }

@@ -1,13 +1,12 @@
+import ./testing/samples { row }
+
 fn result(lead: Duration, take rows: List<Row>, take exclusions: List<Exclusion>) -> LeadResult {
   parts = scores.decompose(scores.separate(rows))
   LeadResult { lead, window_lengths: [90m, 24h], scores: parts, rows, bins: none, exclusions }
 }
 
 test "the report has a summary, and then each lead time's table and exclusions" {
-  rows: List<Row> = [
-    Row { probability: 0, forecasts: 2, wet: 0 },
-    Row { probability: 0.5, forecasts: 3, wet: 2 },
-  ]
+  rows: List<Row> = [row(0, 2, 0), row(0.5, 3, 2)]
   results = [result(0s, rows, [:conflict, :gap, :missing, :gap]), result(120h, [], [:overhang])]
   expect text(results, 10, ["Ayr"]) == """
     Rain is a total of 10 or more in a forecast's window.
@@ -38,10 +37,7 @@ test "the report has a summary, and then each lead time's table and exclusions" 
 }
 
 test "close probabilities can be told apart" {
-  rows = [
-    Row { probability: 0.333, forecasts: 1, wet: 0 },
-    Row { probability: 0.3333, forecasts: 1, wet: 1 },
-  ]
+  rows = [row(0.333, 1, 0), row(0.3333, 1, 1)]
   expect reliability(rows) == """
     Probability  Scored  Rained  Frequency
          0.3330       1       0     0.0000

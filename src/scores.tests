@@ -1,6 +1,4 @@
-fn row(probability: Probability, forecasts: Int, wet: Int) -> Row {
-  Row { probability, forecasts, wet }
-}
+import ./testing/samples { row }
 
 fn score_rows(rows: [Row]) -> Scores? { decompose(separate(rows)) }
 

@@ -1,28 +1,22 @@
-const readings = """
-  station,start,end,amount
-  Kew,2026-03-02T00:00Z,2026-03-02T06:00Z,1.5
-  Kew,2026-03-02T06:00Z,2026-03-02T12:00Z,0
-  Kew,2026-03-02T12:00Z,2026-03-02T18:00Z,NA
-  Ayr,2026-03-02T00:00Z,2026-03-02T06:00Z,0
-  """
+import ./testing/samples { forecast_file, reading_file, row }
+
+const readings: List<Text> = [
+  "Kew,2026-03-02T00:00Z,2026-03-02T06:00Z,1.5",
+  "Kew,2026-03-02T06:00Z,2026-03-02T12:00Z,0",
+  "Kew,2026-03-02T12:00Z,2026-03-02T18:00Z,NA",
+  "Ayr,2026-03-02T00:00Z,2026-03-02T06:00Z,0",
+]
 
 fn load(forecasts: [Text]) -> Archive {
   var archive = Archive()
-  archive.add_file("readings.csv", readings, [])
-  archive.add_file(
-    "forecasts.csv",
-    "station,issued,lead,window,probability\n" + forecasts.join("\n"),
-    [],
-  )
+  archive.add_file("readings.csv", reading_file(readings), [])
+  archive.add_file("forecasts.csv", forecast_file(forecasts), [])
   archive
 }
 
 test "each forecast is judged by its own station's gauge" {
   archive = load(["Kew,2026-03-01T00:00Z,24,6,0.9", "Ayr,2026-03-01T00:00Z,24,6,0.2"])
-  expect by_lead(archive, 1, none)[0].rows == [
-    Row { probability: 0.2, forecasts: 1, wet: 0 },
-    Row { probability: 0.9, forecasts: 1, wet: 1 },
-  ]
+  expect by_lead(archive, 1, none)[0].rows == [row(0.2, 1, 0), row(0.9, 1, 1)]
 }
 
 test "lead times are scored apart, shortest first" {
