@@ -1,3 +1,4 @@
+import ./testing/gauge_model { ModelReading }
 import ./testing/samples { hours }
 
 fn fell(start: Int, end: Int, amount: Amount?) -> Reading {
@@ -59,100 +60,38 @@ test "the largest amounts don't overflow" {
   expect morning([fell(6, 12, 0), fell(6, 7, most), fell(8, 9, most)]) == :excluded(:conflict)
 }
 
-// A small world, in which readings often touch and overlap.
-type Hour = Int where 0 <= it <= 4
-type Length = Int where 1 <= it <= 3
-type Rain = Int where 0 <= it <= 2
-data Row { start: Hour, length: Length, rain: Rain? }
-
-// Lists the total of every way to fill the hours with measured rows, end to end.
-fn model_totals(rows: [Row], start: Int, end: Int) -> List<Int> {
-  if start >= end {
-    return if start == end { [0] } else { [] }
-  }
-
-  var totals = List<Int>()
-  for row in rows {
-    if row.start == start and row.rain is some(rain) {
-      for rest in model_totals(rows, start + row.length, end) { totals.push_unique(rain + rest) }
-    }
-  }
-
-  totals
+fn gauge_of(readings: [ModelReading]) -> Gauge {
+  Gauge(readings.map(each => fell(each.start, each.end(), each.rain.map(rain => Amount(rain)))))
 }
 
-// Lists the total of every set of measured rows within the hours, of which no two share an hour.
-fn model_sums(rows: [Row], start: Int, end: Int) -> List<Int> {
-  if start == end { return [0] }
-
-  // Either none of the set starts in the first hour, or just one does.
-  var sums = model_sums(rows, start + 1, end)
-  for row in rows {
-    if row.start == start and start + row.length <= end and row.rain is some(rain) {
-      for rest in model_sums(rows, start + row.length, end) { sums.push_unique(rain + rest) }
-    }
-  }
-
-  sums
-}
-
-fn model_misfit(rows: [Row], start: Int, end: Int) -> Exclusion {
-  var reason = Exclusion.overhang
-  for hour in start..end {
-    during = rows.filter(row => row.start <= hour < row.start + row.length)
-    if during.is_empty() { return :gap }
-    if during.any(row => row.rain is none) { reason = :missing }
-  }
-
-  reason
-}
-
-fn model_outcome(rows: [Row], start: Int, end: Int, threshold: Int) -> Outcome {
-  totals = model_totals(rows, start, end)
-  if totals.is_empty() { return :excluded(model_misfit(rows, start, end)) }
-  if totals.all(total => total >= threshold) { return :wet }
-  if totals.any(total => total >= threshold) { return :excluded(:conflict) }
-  if model_sums(rows, start, end).any(sum => sum >= threshold) {
-    :excluded(:conflict)
-  } else {
-    :dry
-  }
-}
-
-fn gauge_of(rows: [Row]) -> Gauge {
-  Gauge(
-    rows.map(row => fell(row.start, row.start + row.length, row.rain.map(rain => Amount(rain))))
-  )
-}
-
-fn expect_as_model(rows: [Row]) {
-  gauge = gauge_of(rows)
+fn expect_as_model(readings: [ModelReading]) {
+  gauge = gauge_of(readings)
   for start in 0..6 {
     for end in start + 1..=7 {
       for threshold in 1..=3 {
         expect gauge.outcome(hours(start, end), Amount(threshold))
-          == model_outcome(rows, start, end, threshold)
+          == gauge_model.outcome(readings, start, end, threshold)
       }
     }
   }
 }
 
-test "every window's outcome matches a search of all the runs and sets" (rows: List<Row>) {
-  expect_as_model(rows)
+test "every window's outcome matches a search of all the runs and sets" (
+  readings: List<ModelReading>,
+) {
+  expect_as_model(readings)
 }
 
-fn are_apart(a: Row, b: Row) -> Bool {
-  a.start + a.length <= b.start or b.start + b.length <= a.start
-}
+fn are_apart(a: ModelReading, b: ModelReading) -> Bool { a.end() <= b.start or b.end() <= a.start }
 
 test "rows that only overlap their repeats have running totals, which match it too" (
-  drawn: List<Row>,
+  drawn: List<ModelReading>,
 ) {
-  var rows = List<Row>()
-  for row in drawn + drawn[..drawn.size / 2] {
-    if rows.all(kept => kept == row or are_apart(kept, row)) { rows.push(row) }
+  var readings = List<ModelReading>()
+  for each in drawn + drawn[..drawn.size / 2] {
+    if readings.all(kept => kept == each or are_apart(kept, each)) { readings.push(each) }
   }
 
-  expect gauge_of(rows).rain_before is not none
-  expect_as_model(rows)
+  expect gauge_of(readings).rain_before is not none
+  expect_as_model(readings)
 }

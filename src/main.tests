@@ -1,5 +1,7 @@
 // These tests run the real main on a simulated machine.
 import server/scenarios { CommandResult, run_command, start_command, write_file }
+import ./gauge { Outcome }
+import ./testing/gauge_model { ModelReading, Rain }
 
 const example_forecasts: Str = embed "../example/forecasts.csv"
 const example_readings: Str = embed "../example/readings.csv"
@@ -1004,7 +1006,6 @@ test "a second probability is refused with the first row that listed its forecas
 type Station = ayr | kew
 type Hour = Int where 0 <= it <= 2
 type Length = Int where 1 <= it <= 2
-type Rain = Int where 0 <= it <= 2
 type Quarters = Int where 1 <= it <= 3
 data Forecast { station: Station, start: Hour, lead: Length, length: Length, quarters: Quarters }
 data Observation { station: Station, start: Hour, length: Length, rain: Rain? }
@@ -1033,57 +1034,12 @@ fn reading_file(readings: [Observation], if_missing: Str = "NA") -> Text {
       .join("")
 }
 
-// Lists the total of every way to fill the hours with measured readings, end to end.
-fn model_totals(readings: [Observation], start: Int, end: Int) -> List<Int> {
-  if start >= end {
-    return if start == end { [0] } else { [] }
-  }
-
-  var totals = List<Int>()
-  for each in readings {
-    if each.start == start and each.rain is some(rain) {
-      for rest in model_totals(readings, start + each.length, end) { totals.push(rain + rest) }
-    }
-  }
-
-  totals
-}
-
-// Tries every set of the measured readings within the hours, of which no two share an hour.
-fn model_most_inside(readings: [Observation], start: Int, end: Int) -> Int {
-  var most = 0
-  for each in readings {
-    if start <= each.start and each.start + each.length <= end and each.rain is some(rain) {
-      most = max(most, rain + model_most_inside(readings, each.start + each.length, end))
-    }
-  }
-
-  most
-}
-
-type Verdict = wet | dry | gap | missing | overhang | conflict
-
 // A total of 2 is rain.
-fn model_verdict(forecast: Forecast, all_readings: [Observation]) -> Verdict {
-  readings = all_readings.filter(each => each.station == forecast.station)
-  end = forecast.start + forecast.length
-  totals = model_totals(readings, forecast.start, end)
-  if totals.any(total => total >= 2) {
-    return if totals.any(total => total < 2) { :conflict } else { :wet }
-  }
-
-  if not totals.is_empty() {
-    return if model_most_inside(readings, forecast.start, end) >= 2 { :conflict } else { :dry }
-  }
-
-  var verdict = Verdict.overhang
-  for hour in forecast.start..end {
-    during = readings.filter(each => each.start <= hour < each.start + each.length)
-    if during.is_empty() { return :gap }
-    if during.any(each => each.rain is none) { verdict = :missing }
-  }
-
-  verdict
+fn model_outcome(forecast: Forecast, readings: [Observation]) -> Outcome {
+  own = readings
+    .filter(each => each.station == forecast.station)
+    .map(each => ModelReading { start: each.start, length: each.length, rain: each.rain })
+  gauge_model.outcome(own, forecast.start, forecast.start + forecast.length, 2)
 }
 
 // Rounds a fraction to four places, and a half upward.
@@ -1099,7 +1055,7 @@ fn nearest_four_places(top: Int, bottom: Int) -> Text {
   "{four_places((10_000 * top).floor_div(bottom), 10_000)}|{four_places(top, bottom)}"
 }
 
-data Judged { quarters: Int, verdict: Verdict }
+data Judged { quarters: Int, outcome: Outcome }
 
 data ModelScores { summary: Text, shares: Text }
 
@@ -1111,15 +1067,15 @@ fn model_scores(groups: [List<Judged>]) -> ModelScores {
 
   // This stands for 1. Any count up to 12 divides a quarter of it, so every mean is a whole number.
   one = 4 * 27_720
-  wet = scored.count(each => each.verdict is :wet)
+  wet = scored.count(each => each.outcome is :wet)
   base_rate = one * wet / scored.size
   var brier = 0, reliability = 0, between = 0, within = 0, uncertainty = 0
   for alike in groups {
     for each in alike {
-      frequency = one * alike.count(other => other.verdict is :wet) / alike.size
+      frequency = one * alike.count(other => other.outcome is :wet) / alike.size
       mean = one * alike.sum(other => other.quarters) / 4 / alike.size
       stated = one * each.quarters / 4
-      observed = if each.verdict is :wet { one } else { 0 }
+      observed = if each.outcome is :wet { one } else { 0 }
       brier += (stated - observed).pow(2)
       reliability += (mean - frequency).pow(2)
       between += (frequency - base_rate).pow(2)
@@ -1164,7 +1120,7 @@ fn model_table(scored: [Judged]) -> (Text, List<Text>) {
   for quarters in 1..=3 {
     alike = scored.filter(each => each.quarters == quarters)
     if alike.is_empty() { continue }
-    wet = alike.count(each => each.verdict is :wet)
+    wet = alike.count(each => each.outcome is :wet)
     lines.push("0.{25 * quarters} {alike.size} {wet} {four_places(wet, alike.size)}")
     groups.push(alike)
   }
@@ -1182,7 +1138,7 @@ fn model_binned_table(scored: [Judged], even: EvenBins) -> (Text, List<Text>) {
   var groups = List<List<Judged>>(), lines = List<Text>()
   for at in 1..kept.size {
     alike = model_members(scored, even, kept[at - 1], kept[at])
-    wet = alike.count(each => each.verdict is :wet)
+    wet = alike.count(each => each.outcome is :wet)
     cells = if alike.is_empty() {
       "0 - 0 -"
     } else {
@@ -1200,9 +1156,9 @@ fn model_binned_table(scored: [Judged], even: EvenBins) -> (Text, List<Text>) {
 
 fn model_exclusions(judged: [Judged]) -> List<Text> {
   var lines = List<Text>()
-  for reason in [Verdict.gap, :missing, :overhang, :conflict] {
-    count = judged.count(each => each.verdict == reason)
-    if count > 0 { lines.push("Excluded {count} ({reason.name})") }
+  for reason in ["gap", "missing", "overhang", "conflict"] {
+    count = judged.count(each => each.outcome is :excluded(found) and found.name == reason)
+    if count > 0 { lines.push("Excluded {count} ({reason})") }
   }
 
   lines
@@ -1215,8 +1171,8 @@ fn model_findings(forecasts: [Forecast], readings: [Observation], bins: EvenBins
     ahead = forecasts.filter(each => each.lead == lead)
     if ahead.is_empty() { continue }
     judged =
-      ahead.map(each => Judged { quarters: each.quarters, verdict: model_verdict(each, readings) })
-    scored = judged.filter(each => each.verdict is :wet | :dry)
+      ahead.map(each => Judged { quarters: each.quarters, outcome: model_outcome(each, readings) })
+    scored = judged.filter(each => each.outcome is :wet | :dry)
     (parts, lines) = match bins {
       some(even) if not scored.is_empty() => model_binned_table(scored, even)
       else => model_table(scored)
