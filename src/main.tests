@@ -1,7 +1,11 @@
 // These tests run the real main on a simulated machine.
 import server/scenarios { CommandResult, run_command, start_command, write_file }
-import ./gauge { Outcome }
-import ./testing/gauge_model { ModelReading, Rain }
+import ./testing/gauge_model { Rain }
+import ./testing/report_model
+import ./testing/small_world {
+  EvenBins, Forecast, Forecasts, Observation, Observations, bin_options, forecast_csv, in_agreement,
+  is_repeat_of, reading_csv, without_repeats,
+}
 
 const example_forecasts: Str = embed "../example/forecasts.csv"
 const example_readings: Str = embed "../example/readings.csv"
@@ -1002,254 +1006,15 @@ test "a second probability is refused with the first row that listed its forecas
   })
 }
 
-// A small world, in which forecasts and readings often meet. Each type has few values.
-type Station = ayr | kew
-type Hour = Int where 0 <= it <= 2
-type Length = Int where 1 <= it <= 2
-type Quarters = Int where 1 <= it <= 3
-data Forecast { station: Station, start: Hour, lead: Length, length: Length, quarters: Quarters }
-data Observation { station: Station, start: Hour, length: Length, rain: Rain? }
-type Forecasts = List<Forecast> where 1 <= it.size <= 12
-type Observations = List<Observation> where it.size <= 12
-
-fn timestamp(hour: Int) -> Text { "2026-03-01T{12 + hour}:00Z" }
-
-fn forecast_file(forecasts: [Forecast]) -> Text {
-  "station,issued,lead,window,probability\n"
-    + forecasts
-      .map(each => {
-        issued = timestamp(each.start - each.lead)
-        "{each.station.name},{issued},{each.lead},{each.length},0.{25 * each.quarters}\n"
-      })
-      .join("")
-}
-
-fn reading_file(readings: [Observation], if_missing: Str = "NA") -> Text {
-  "station,start,end,amount\n"
-    + readings
-      .map(each => {
-        amount = if each.rain is some(rain) { "{rain}" } else { "{if_missing}" }
-        "{each.station.name},{timestamp(each.start)},{timestamp(each.start + each.length)},{amount}\n"
-      })
-      .join("")
-}
-
-// A total of 2 is rain.
-fn model_outcome(forecast: Forecast, readings: [Observation]) -> Outcome {
-  own = readings
-    .filter(each => each.station == forecast.station)
-    .map(each => ModelReading { start: each.start, length: each.length, rain: each.rain })
-  gauge_model.outcome(own, forecast.start, forecast.start + forecast.length, 2)
-}
-
-// Rounds a fraction to four places, and a half upward.
-fn four_places(top: Int, bottom: Int) -> Text {
-  units = (20_000 * top + bottom).floor_div(2 * bottom)
-  sign = if units < 0 { "-" } else { "" }
-  "{sign}{units.abs() / 10_000}.{(units.abs() % 10_000).zero_pad(4)}"
-}
-
-// Likewise, but either neighbor will do for an exact half, as in "0.2187|0.2188".
-fn nearest_four_places(top: Int, bottom: Int) -> Text {
-  if (20_000 * top).floor_mod(2 * bottom) != bottom { return four_places(top, bottom) }
-  "{four_places((10_000 * top).floor_div(bottom), 10_000)}|{four_places(top, bottom)}"
-}
-
-data Judged { quarters: Int, outcome: Outcome }
-
-data ModelScores { summary: Text, shares: Text }
-
-// The Brier score and its parts, each as a mean over the scored forecasts, which are in these
-// groups.
-fn model_scores(groups: [List<Judged>]) -> ModelScores {
-  scored = groups.flat_map(alike => alike)
-  if scored.is_empty() { return ModelScores { summary: "- - - -", shares: "" } }
-
-  // This stands for 1. Any count up to 12 divides a quarter of it, so every mean is a whole number.
-  one = 4 * 27_720
-  wet = scored.count(each => each.outcome is :wet)
-  base_rate = one * wet / scored.size
-  var brier = 0, reliability = 0, between = 0, within = 0, uncertainty = 0
-  for alike in groups {
-    for each in alike {
-      frequency = one * alike.count(other => other.outcome is :wet) / alike.size
-      mean = one * alike.sum(other => other.quarters) / 4 / alike.size
-      stated = one * each.quarters / 4
-      observed = if each.outcome is :wet { one } else { 0 }
-      brier += (stated - observed).pow(2)
-      reliability += (mean - frequency).pow(2)
-      between += (frequency - base_rate).pow(2)
-      within += 2 * (stated - mean) * (observed - frequency) - (stated - mean).pow(2)
-      uncertainty += (observed - base_rate).pow(2)
-    }
-  }
-
-  whole = scored.size * one * one
-  ModelScores {
-    summary: "{four_places(brier, whole)} {nearest_four_places(reliability, whole)} "
-      + "{nearest_four_places(between + within, whole)} {four_places(uncertainty, whole)}",
-    shares: "Resolution is {nearest_four_places(between, whole)} between bins and "
-      + "{nearest_four_places(within, whole)} within them.",
-  }
-}
-
-type BinCount = Int where 1 <= it <= 8
-type LeastCount = Int where 0 <= it <= 3  // At 0, the option is left out.
-data EvenBins { count: BinCount, min_count: LeastCount }
-
-// The forecasts from edge number `from` up to edge number `to`. None of them states 1.
-fn model_members(scored: [Judged], even: EvenBins, from: Int, to: Int) -> List<Judged> {
-  scored.filter(each => 4 * from <= each.quarters * even.count < 4 * to)
-}
-
-// The numbers of the edges that joining leaves. One stays if there's enough on both sides of it.
-fn model_edges(scored: [Judged], even: EvenBins) -> List<Int> {
-  var kept: List<Int> = [0]
-  for edge in 1..even.count {
-    below = model_members(scored, even, kept[kept.size - 1], edge)
-    above = model_members(scored, even, edge, even.count)
-    if min(below.size, above.size) >= even.min_count { kept.push(edge) }
-  }
-
-  kept + [even.count]
-}
-
-// A lead time's scores as the summary has them, and the lines of its table.
-fn model_table(scored: [Judged]) -> (Text, List<Text>) {
-  var groups = List<List<Judged>>(), lines = List<Text>()
-  for quarters in 1..=3 {
-    alike = scored.filter(each => each.quarters == quarters)
-    if alike.is_empty() { continue }
-    wet = alike.count(each => each.outcome is :wet)
-    lines.push("0.{25 * quarters} {alike.size} {wet} {four_places(wet, alike.size)}")
-    groups.push(alike)
-  }
-
-  (model_scores(groups).summary, lines)
-}
-
-fn model_binned_table(scored: [Judged], even: EvenBins) -> (Text, List<Text>) {
-  kept = model_edges(scored, even)
-  var edges = kept.map(edge => (F64(edge) / F64(even.count)).to_fixed(6))
-  while edges.all(edge => edge.size > "0.00".size and edge.ends_with("0")) {
-    for edit edge in edges { edge.truncate(edge.size - 1) }
-  }
-
-  var groups = List<List<Judged>>(), lines = List<Text>()
-  for at in 1..kept.size {
-    alike = model_members(scored, even, kept[at - 1], kept[at])
-    wet = alike.count(each => each.outcome is :wet)
-    cells = if alike.is_empty() {
-      "0 - 0 -"
-    } else {
-      mean = four_places(alike.sum(each => each.quarters), 4 * alike.size)
-      "{alike.size} {mean} {wet} {four_places(wet, alike.size)}"
-    }
-
-    lines.push("{edges[at - 1]} {edges[at]} {cells}")
-    groups.push(alike)
-  }
-
-  found = model_scores(groups)
-  (found.summary, lines + [found.shares])
-}
-
-fn model_exclusions(judged: [Judged]) -> List<Text> {
-  var lines = List<Text>()
-  for reason in ["gap", "missing", "overhang", "conflict"] {
-    count = judged.count(each => each.outcome is :excluded(found) and found.name == reason)
-    if count > 0 { lines.push("Excluded {count} ({reason})") }
-  }
-
-  lines
-}
-
-// The lines of the report that depend on the data, as `findings` gives them.
-fn model_findings(forecasts: [Forecast], readings: [Observation], bins: EvenBins?) -> List<Text> {
-  var summary = List<Text>(), sections = List<Text>()
-  for lead in 1..=2 {
-    ahead = forecasts.filter(each => each.lead == lead)
-    if ahead.is_empty() { continue }
-    judged =
-      ahead.map(each => Judged { quarters: each.quarters, outcome: model_outcome(each, readings) })
-    scored = judged.filter(each => each.outcome is :wet | :dry)
-    (parts, lines) = match bins {
-      some(even) if not scored.is_empty() => model_binned_table(scored, even)
-      else => model_table(scored)
-    }
-
-    summary.push("{lead}h {scored.size} {judged.size - scored.size} {parts}")
-    lengths = [1, 2].filter(length => ahead.any(each => each.length == length))
-    sections.push("Lead {lead}h (windows of {lengths.map(length => "{length}h").join(", ")})")
-    sections += lines + model_exclusions(judged)
-  }
-
-  for station in Station.all {
-    has_forecasts = forecasts.any(each => each.station == station)
-    if has_forecasts and not readings.any(each => each.station == station) {
-      sections.push(station.name)
-    }
-  }
-
-  summary + sections
-}
-
-// Leaves out a report's padding and fixed wording, which have tests of their own.
-fn findings(printed: Str) -> List<Text> {
-  fixed = [
-    "Rain is", "Lead Scored", "Brier =", "Lower is", "A bin", "Probability", "From", "Nothing",
-    "Stations",
-  ]
-  printed.lines()
-    .map(line => line.cut(':').0.words().list().join(" "))
-    .filter(line => not line.is_empty() and not fixed.any(start => line.starts_with(start)))
-}
-
-fn fits(line: Str, model: Str) -> Bool {
-  words = line.words().list()
-  choices = model.words().list()
-  words.size == choices.size and every at in 0..words.size { choices[at].split('|').has(words[at]) }
-}
-
-fn is_repeat_of(later: Forecast, earlier: Forecast) -> Bool {
-  Forecast { ..earlier, quarters: later.quarters } == later
-}
-
-// Keeps only the first listing of each forecast.
-fn without_repeats(drawn: [Forecast]) -> List<Forecast> {
-  var forecasts = List<Forecast>()
-  for each in drawn {
-    if not forecasts.any(kept => is_repeat_of(each, kept)) { forecasts.push(each) }
-  }
-
-  forecasts
-}
-
-// Gives each repeat the probability that it first had, since another would stop the run.
-fn in_agreement(drawn: [Forecast]) -> List<Forecast> {
-  drawn.map(each => drawn.first_where(first => is_repeat_of(each, first)) else each)
-}
-
-fn bin_options(bins: EvenBins?) -> Text {
-  match bins {
-    none => ""
-    some(EvenBins { count, min_count: 0 }) => "--bins {count}"
-    some(EvenBins { count, min_count }) => "--bins {count} --min-count {min_count}"
-  }
-}
-
 fn expect_as_model(forecasts: [Forecast], readings: [Observation], bins: EvenBins?) {
   half = readings.size / 2
   scenarios.run(main, autostart: false, () => {
-    write_file("early.csv", reading_file(readings[..half]))
-    write_file("forecasts.csv", forecast_file(forecasts))
-    write_file("late.csv", reading_file(readings[half..]))
+    write_file("early.csv", reading_csv(readings[..half]))
+    write_file("forecasts.csv", forecast_csv(forecasts))
+    write_file("late.csv", reading_csv(readings[half..]))
     ran = run_command("-t 2 {bin_options(bins)} early.csv forecasts.csv late.csv")
     expect (ran.exit_code, ran.stderr) == (0, "")
-    found = findings(ran.stdout)
-    expected = model_findings(without_repeats(forecasts), readings, bins)
-    expect found.size == expected.size
-    for at, line in found { expect fits(line, expected[at]) }
+    report_model.expect_match(ran.stdout, without_repeats(forecasts), readings, bins)
   })
 }
 
@@ -1289,10 +1054,10 @@ fn expect_as_na(drawn: [Forecast], readings: [Observation], first: AnyNumber, se
 
   half = readings.size / 2
   scenarios.run(main, autostart: false, () => {
-    write_file("forecasts.csv", forecast_file(without_repeats(drawn)))
-    write_file("marked.csv", reading_file(marked))
-    write_file("early.csv", reading_file(readings[..half], "{first}"))
-    write_file("late.csv", reading_file(readings[half..], "{second}00"))
+    write_file("forecasts.csv", forecast_csv(without_repeats(drawn)))
+    write_file("marked.csv", reading_csv(marked))
+    write_file("early.csv", reading_csv(readings[..half], "{first}"))
+    write_file("late.csv", reading_csv(readings[half..], "{second}00"))
     codes = "--missing {first} --missing={second} --missing {first}"
     ran = run_command("-t 2 early.csv {codes} forecasts.csv late.csv")
     if is_near_a_code {
@@ -1327,9 +1092,9 @@ test "giving a file twice gives just the report that giving it once does" (
   half = forecasts.size / 2
   once: List<Text> = ["early.csv", "readings.csv", "late.csv"]
   scenarios.run(main, autostart: false, () => {
-    write_file("early.csv", forecast_file(forecasts[..half]))
-    write_file("readings.csv", reading_file(readings))
-    write_file("late.csv", forecast_file(forecasts[half..]))
+    write_file("early.csv", forecast_csv(forecasts[..half]))
+    write_file("readings.csv", reading_csv(readings))
+    write_file("late.csv", forecast_csv(forecasts[half..]))
     ran = run_command("-t 2 {bin_options(bins)} {once.join(" ")}")
     expect (ran.exit_code, ran.stderr) == (0, "")
     for file in once {
@@ -1353,9 +1118,9 @@ test "the run stops at the first row that gives a forecast a second probability,
   })
 
   scenarios.run(main, autostart: false, () => {
-    write_file("z.csv", forecast_file(drawn[..cut]))
+    write_file("z.csv", forecast_csv(drawn[..cut]))
     write_file("readings.csv", example_readings)
-    write_file("a.csv", forecast_file(drawn[cut..]).replace("\n", "\n\n"))
+    write_file("a.csv", forecast_csv(drawn[cut..]).replace("\n", "\n\n"))
     ran = run_command("-t 2 z.csv readings.csv a.csv")
     for at, each in drawn {
       first = drawn.find_where(other => is_repeat_of(each, other)) else panic("it repeats itself")

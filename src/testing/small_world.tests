@@ -1,0 +1,68 @@
+// The inputs that are generated for the whole command. Each type has few values, so that forecasts
+// and readings often meet.
+import ./gauge_model { Rain }
+import ./samples { forecast_file, reading_file }
+
+pub type Station = ayr | kew
+type Hour = Int where 0 <= it <= 2
+type Length = Int where 1 <= it <= 2
+type Quarters = Int where 1 <= it <= 3
+
+pub data Forecast {
+  station: Station,
+  start: Hour,
+  lead: Length,
+  length: Length,
+  quarters: Quarters,
+}
+
+pub data Observation { station: Station, start: Hour, length: Length, rain: Rain? }
+pub type Forecasts = List<Forecast> where 1 <= it.size <= 12
+pub type Observations = List<Observation> where it.size <= 12
+
+fn timestamp(hour: Int) -> Text { "2026-03-01T{12 + hour}:00Z" }
+
+pub fn forecast_csv(forecasts: [Forecast]) -> Text {
+  forecast_file(forecasts.map(each => {
+    issued = timestamp(each.start - each.lead)
+    "{each.station.name},{issued},{each.lead},{each.length},0.{25 * each.quarters}"
+  }))
+}
+
+pub fn reading_csv(readings: [Observation], if_missing: Str = "NA") -> Text {
+  reading_file(readings.map(each => {
+    amount = if each.rain is some(rain) { "{rain}" } else { "{if_missing}" }
+    "{each.station.name},{timestamp(each.start)},{timestamp(each.start + each.length)},{amount}"
+  }))
+}
+
+pub fn is_repeat_of(later: Forecast, earlier: Forecast) -> Bool {
+  Forecast { ..earlier, quarters: later.quarters } == later
+}
+
+// Keeps only the first listing of each forecast.
+pub fn without_repeats(drawn: [Forecast]) -> List<Forecast> {
+  var forecasts = List<Forecast>()
+  for each in drawn {
+    if not forecasts.any(kept => is_repeat_of(each, kept)) { forecasts.push(each) }
+  }
+
+  forecasts
+}
+
+// Gives each repeat the probability that it first had, since another would stop the run.
+pub fn in_agreement(drawn: [Forecast]) -> List<Forecast> {
+  drawn.map(each => drawn.first_where(first => is_repeat_of(each, first)) else each)
+}
+
+type BinCount = Int where 1 <= it <= 8
+type LeastCount = Int where 0 <= it <= 3  // At 0, the option is left out.
+pub data EvenBins { count: BinCount, min_count: LeastCount }
+
+pub fn bin_options(bins: EvenBins?) -> Text {
+  match bins {
+    none => ""
+    some(EvenBins { count, min_count: 0 }) => "--bins {count}"
+    some(EvenBins { count, min_count }) => "--bins {count} --min-count {min_count}"
+  }
+}
