@@ -1,7 +1,8 @@
 // These tests run the real main on a simulated machine.
-import server/scenarios { CommandResult, run_command, start_command, write_file }
+import server/scenarios { CommandResult, run_command, start_command }
 import ./testing/gauge_model { Rain }
 import ./testing/report_model
+import ./testing/samples { forecast_file, reading_file, reading_header }
 import ./testing/small_world {
   EvenBins, Forecast, Forecasts, Observation, Observations, bin_options, forecast_csv, in_agreement,
   is_repeat_of, reading_csv, without_repeats,
@@ -11,12 +12,48 @@ const example_forecasts: Str = embed "../example/forecasts.csv"
 const example_readings: Str = embed "../example/readings.csv"
 const example_report: Str = embed "../example/report.txt"
 
-fn with_example(scene: fn()) {
-  scenarios.run(main, autostart: false, () => {
-    write_file("forecasts.csv", example_forecasts)
-    write_file("readings.csv", example_readings)
-    scene()
-  })
+// Runs the command on a machine that has just these files, each a name and its contents.
+fn run_on_files(arguments: Str, files: [(Str, [u8])]) -> CommandResult {
+  var ran: CommandResult? = none
+  scenarios.run(main, autostart: false, files: files, () => { ran = run_command(arguments) })
+  ran else panic("a scene runs to its end")
+}
+
+// The machine has the example's forecasts.csv and readings.csv, for the arguments to name.
+fn run_on_example(arguments: Str) -> CommandResult {
+  run_on_files(arguments, [
+    ("forecasts.csv", example_forecasts),
+    ("readings.csv", example_readings),
+  ])
+}
+
+// Puts the rows in forecasts.csv and readings.csv, and names those after the options.
+fn run_on_rows(options: Str, forecasts: [Str], readings: [Str]) -> CommandResult {
+  run_on_files("{options} forecasts.csv readings.csv", [
+    ("forecasts.csv", forecast_file(forecasts)),
+    ("readings.csv", reading_file(readings)),
+  ])
+}
+
+const legend = """
+  Brier = reliability - resolution + uncertainty, apart from rounding.
+  Lower is better for Brier and reliability, and higher is better for resolution.
+  """
+
+const bins_legend = "A bin includes its From but not its To, and the last also includes 1."
+
+fn printed(threshold: Str, paragraphs: [Str]) -> CommandResult {
+  heading = "Rain is a total of {threshold} or more in a forecast's window."
+  CommandResult { stdout: "{heading}\n\n{paragraphs.join("\n\n")}\n" }
+}
+
+// A run that printed a whole report, with no bins.
+fn reported(summary: Str, sections: Str) -> CommandResult {
+  printed("0.2", [summary, legend, sections])
+}
+
+fn reported_with_bins(summary: Str, sections: Str) -> CommandResult {
+  printed("0.2", [summary, "{legend}\n{bins_legend}", sections])
 }
 
 fn stopped(exit_code: u8, message: Str) -> CommandResult {
@@ -25,23 +62,29 @@ fn stopped(exit_code: u8, message: Str) -> CommandResult {
 
 test "the example, with its files in any order and its readings repeated" with scenarios {
   files = each("forecasts.csv readings.csv", "readings.csv forecasts.csv readings.csv")
-  with_example(() => {
-    expect run_command("--threshold 0.2 {files}") == CommandResult { stdout: example_report }
-  })
+  expect run_on_example("--threshold 0.2 {files}") == CommandResult { stdout: example_report }
+}
+
+// Gives the command a file named bad.csv, ahead of the example's.
+fn run_on_bad_file(contents: [u8]) -> CommandResult {
+  run_on_files("-t 1 bad.csv forecasts.csv readings.csv", [
+    ("bad.csv", contents),
+    ("forecasts.csv", example_forecasts),
+    ("readings.csv", example_readings),
+  ])
 }
 
 test "bad input prints no scores, and exits with 1" with scenarios {
-  with_example(() => {
-    write_file(
-      "bad.csv",
-      "station,start,end,amount\nKew,2026-03-02T06:00Z,2026-03-02T12:00Z,-999\n",
-    )
-    expect run_command("-t 1 forecasts.csv readings.csv bad.csv") == stopped(
-      1,
-      `bad.csv:2: amount is "-999": expected an amount of 0 or more, or an empty cell or NA if it's missing`,
-    )
-    expect run_command("-t 1 readings.csv") == stopped(1, "the files have no forecasts")
-  })
+  ran = run_on_files("-t 1 forecasts.csv readings.csv bad.csv", [
+    ("forecasts.csv", example_forecasts),
+    ("readings.csv", example_readings),
+    ("bad.csv", reading_file(["Kew,2026-03-02T06:00Z,2026-03-02T12:00Z,-999"])),
+  ])
+  expect ran == stopped(
+    1,
+    `bad.csv:2: amount is "-999": expected an amount of 0 or more, or an empty cell or NA if it's missing`,
+  )
+  expect run_on_example("-t 1 readings.csv") == stopped(1, "the files have no forecasts")
 }
 
 test "any cell that can't be read stops the run, though good rows follow it" with scenarios {
@@ -54,116 +97,62 @@ test "any cell that can't be read stops the run, though good rows follow it" wit
   bad = if columns[at] == "station" { "" } else { "-1" }
   var cells = good[2].split(',').list()
   cells[at] = bad
-  with_example(() => {
-    write_file("bad.csv", "{good[0]}\n{good[1]}\n{cells.join(",")}\n{good[3]}\n")
-    ran = run_command("-t 1 bad.csv forecasts.csv readings.csv")
-    expect (ran.exit_code, ran.stdout) == (1, "")
-    expect ran.stderr.starts_with("brier: bad.csv:3: {columns[at]} is \"{bad}\": expected ")
-  })
+  ran = run_on_bad_file("{good[0]}\n{good[1]}\n{cells.join(",")}\n{good[3]}\n")
+  expect (ran.exit_code, ran.stdout) == (1, "")
+  expect ran.stderr.starts_with("brier: bad.csv:3: {columns[at]} is \"{bad}\": expected ")
 }
 
 test "a file that isn't sound CSV, or isn't UTF-8, stops the run" with scenarios {
-  header = "station,start,end,amount"
   row = "Kew,2026-03-02T06:00Z,2026-03-02T12:00Z"
   (contents, line) = each(
-    ("{header},Amount\n{row},NA,0\n", 1),   // two columns for the amount
-    ("{header}\n{row},0,5\n", 2),           // a decimal comma, which mustn't be read as 0
-    ("{header}\n\"{row},0\n{row},0\n", 2),  // a quote that's never closed
+    ("{reading_header.trim()},Amount\n{row},NA,0\n", 1),  // two columns for the amount
+    (reading_file(["{row},0,5"]), 2),  // a decimal comma, which mustn't be read as 0
+    (reading_file(["\"{row},0", "{row},0"]), 2),  // a quote that's never closed
   )
-  with_example(() => {
-    write_file("bad.csv", contents)
-    ran = run_command("-t 1 bad.csv forecasts.csv readings.csv")
-    expect (ran.exit_code, ran.stdout) == (1, "")
-    expect ran.stderr.starts_with("brier: bad.csv:{line}: ")
-
-    write_file("bad.csv", concat(["{header}\n", [0xc5], "{row},0\n"]))
-    expect run_command("-t 1 bad.csv forecasts.csv readings.csv")
-      == stopped(2, "bad.csv: it isn't UTF-8 text")
-  })
+  ran = run_on_bad_file(contents)
+  expect (ran.exit_code, ran.stdout) == (1, "")
+  expect ran.stderr.starts_with("brier: bad.csv:{line}: ")
+  expect run_on_bad_file(concat([reading_header, [0xc5], "{row},0\n"]))
+    == stopped(2, "bad.csv: it isn't UTF-8 text")
 }
 
 test "a wrong command line or an unreadable file exits with 2" with scenarios {
-  with_example(() => {
-    expect run_command("forecasts.csv") == stopped(2, "--threshold is needed (see --help)")
-    expect run_command("-t 0 forecasts.csv")
-      == stopped(2, "--threshold must be at least 0.000001 (see --help)")
-    expect run_command("-t 1 forecasts.csv lost.csv")
-      == stopped(2, "lost.csv: no such file or folder")
-  })
+  expect run_on_example("forecasts.csv") == stopped(2, "--threshold is needed (see --help)")
+  expect run_on_example("-t 0 forecasts.csv")
+    == stopped(2, "--threshold must be at least 0.000001 (see --help)")
+  expect run_on_example("-t 1 forecasts.csv lost.csv")
+    == stopped(2, "lost.csv: no such file or folder")
 }
 
 test "the help and a refusal give the threshold's real limit, and no other" with scenarios {
-  with_example(() => {
-    expect run_command("--help").stdout.contains("readings' unit (at least 0.000001) (required)")
-    expect run_command("-t -1 forecasts.csv")
-      == stopped(2, "--threshold must be at least 0.000001 (see --help)")
-  })
+  expect run_on_example("--help").stdout.contains("readings' unit (at least 0.000001) (required)")
+  expect run_on_example("-t -1 forecasts.csv")
+    == stopped(2, "--threshold must be at least 0.000001 (see --help)")
 }
 
 type AnyNumber = Decimal(6)
 
 test "a threshold is used if it's above 0, and is otherwise told so" (given: AnyNumber)
     with scenarios {
-  with_example(() => {
-    ran = run_command("-t {given} forecasts.csv readings.csv")
-    if given > 0 {
-      expect (ran.exit_code, ran.stderr) == (0, "")
-      shown = ran.stdout.trim_prefix("Rain is a total of ").cut(' ').0
-      expect AnyNumber.read(shown) == given
-    } else {
-      expect ran == stopped(2, "--threshold must be at least 0.000001 (see --help)")
-    }
-  })
+  ran = run_on_example("-t {given} forecasts.csv readings.csv")
+  if given > 0 {
+    expect (ran.exit_code, ran.stderr) == (0, "")
+    shown = ran.stdout.trim_prefix("Rain is a total of ").cut(' ').0
+    expect AnyNumber.read(shown) == given
+  } else {
+    expect ran == stopped(2, "--threshold must be at least 0.000001 (see --help)")
+  }
 }
 
 test "a reader that goes away ends the tool with 141" with scenarios {
-  with_example(() => {
+  files: List<(Str, [u8])> = [
+    ("forecasts.csv", example_forecasts),
+    ("readings.csv", example_readings),
+  ]
+  scenarios.run(main, autostart: false, files: files, () => {
     process = start_command("-t 1 forecasts.csv readings.csv")
     process.close_output()
     expect process.wait_for_exit(1m) == 141
-  })
-}
-
-fn with_rows(forecasts: [Str], readings: [Str], scene: fn()) {
-  scenarios.run(main, autostart: false, () => {
-    write_file("forecasts.csv", "station,issued,lead,window,probability\n{forecasts.join("\n")}\n")
-    write_file("readings.csv", "station,start,end,amount\n{readings.join("\n")}\n")
-    scene()
-  })
-}
-
-// A report where 0.2 counts as rain.
-fn whole_report(summary: Str, sections: Str, options: Str = "") -> Text {
-  bins_legend = if options.contains("--bins") {
-    "\nA bin includes its From but not its To, and the last also includes 1."
-  } else {
-    ""
-  }
-
-  """
-    Rain is a total of 0.2 or more in a forecast's window.
-
-    {summary}
-
-    Brier = reliability - resolution + uncertainty, apart from rounding.
-    Lower is better for Brier and reliability, and higher is better for resolution.{bins_legend}
-
-    {sections}
-
-    """
-}
-
-// Runs the command on these rows, where 0.2 counts as rain, and checks its whole report.
-fn expect_report(
-  forecasts: [Str],
-  readings: [Str],
-  summary: Str,
-  sections: Str,
-  options: Str = "",
-) {
-  with_rows(forecasts, readings, () => {
-    expect run_command("--threshold 0.2 {options} forecasts.csv readings.csv")
-      == CommandResult { stdout: whole_report(summary, sections, options) }
   })
 }
 
@@ -174,7 +163,8 @@ fn expect_excluded(readings: [Str], reason: Str) {
      24h       0         1      -            -           -            -
     """
   section = "Lead 24h (windows of 12h)\nNothing could be scored.\nExcluded 1 {reason}"
-  expect_report(["Kew,2026-03-01T06:00Z,24,12,0.8"], readings, summary, section)
+  expect run_on_rows("-t 0.2", ["Kew,2026-03-01T06:00Z,24,12,0.8"], readings)
+    == reported(summary, section)
 }
 
 const daily_total = "Kew,2026-03-02T00:00Z,2026-03-03T00:00Z,3"
@@ -250,7 +240,7 @@ test "a missing reading excludes only the windows that no measured readings fit"
     Probability  Scored  Rained  Frequency
            0.60       1       1     1.0000
     """
-  expect_report(forecasts, readings, summary, sections)
+  expect run_on_rows("-t 0.2", forecasts, readings) == reported(summary, sections)
 }
 
 test "each station's reason comes from its own readings" with scenarios {
@@ -282,7 +272,7 @@ test "each station's reason comes from its own readings" with scenarios {
     Excluded 1 (overhang): the readings span the window, but no run of them fits it exactly
     Excluded 1 (conflict): overlapping readings disagree on whether it rained
     """
-  expect_report(forecasts, readings, summary, section)
+  expect run_on_rows("-t 0.2", forecasts, readings) == reported(summary, section)
 }
 
 test "stations with no readings are named once each, in order, and are gaps" with scenarios {
@@ -311,7 +301,7 @@ test "stations with no readings are named once each, in order, and are gaps" wit
       Ayr
       kew
     """
-  expect_report(forecasts, readings, summary, sections)
+  expect run_on_rows("-t 0.2", forecasts, readings) == reported(summary, sections)
 }
 
 // A forecast for 06:00 to 18:00 on March 1.
@@ -334,7 +324,8 @@ fn expect_daytime_conflict(readings: [Text]) {
     Nothing could be scored.
     Excluded 1 (conflict): overlapping readings disagree on whether it rained
     """
-  expect_report([daytime_forecast("Kew", "0.8")], readings, summary, section)
+  expect run_on_rows("-t 0.2", [daytime_forecast("Kew", "0.8")], readings)
+    == reported(summary, section)
 }
 
 test "a dry total conflicts with rain inside it, though the rest is missing" with scenarios {
@@ -376,7 +367,7 @@ test "readings inside a dry total add up if they lie apart, but not if they over
            0.20       3       0     0.0000
     Excluded 1 (conflict): overlapping readings disagree on whether it rained
     """
-  expect_report(forecasts, readings, summary, section)
+  expect run_on_rows("-t 0.2", forecasts, readings) == reported(summary, section)
 }
 
 test "two small readings contradict a dry total, though a larger one hides them" with scenarios {
@@ -420,7 +411,7 @@ test "only a dry window is contradicted, and only by rain that's wholly inside i
     Excluded 1 (gap): no reading is listed for some or all of the window
     Excluded 1 (missing): a reading in the window is marked as missing
     """
-  expect_report(forecasts, readings, summary, section)
+  expect run_on_rows("-t 0.2", forecasts, readings) == reported(summary, section)
 }
 
 test "every code that's named is missing, and one that isn't may stop the run" with scenarios {
@@ -449,16 +440,12 @@ test "every code that's named is missing, and one that isn't may stop the run" w
            0.80       1       1     1.0000
     Excluded 2 (missing): a reading in the window is marked as missing
     """
-  if each(true, false) {
-    expect_report(forecasts, readings, summary, section, "--missing 9999 --missing -999")
-  } else {
-    with_rows(forecasts, readings, () => {
-      expect run_command("--threshold 0.2 --missing 9999 forecasts.csv readings.csv") == stopped(
-        1,
-        `readings.csv:4: amount is "-999": expected an amount of 0 or more, or an empty cell or NA if it's missing`,
-      )
-    })
-  }
+  expect run_on_rows("-t 0.2 --missing 9999 --missing -999", forecasts, readings)
+    == reported(summary, section)
+  expect run_on_rows("-t 0.2 --missing 9999", forecasts, readings) == stopped(
+    1,
+    `readings.csv:4: amount is "-999": expected an amount of 0 or more, or an empty cell or NA if it's missing`,
+  )
 }
 
 test "a code applies to no other column, and not to a window's total" with scenarios {
@@ -478,30 +465,23 @@ test "a code applies to no other column, and not to a window's total" with scena
            0.80       1       1     1.0000
     Excluded 1 (missing): a reading in the window is marked as missing
     """
-  expect_report(
-    forecasts,
-    readings,
-    summary,
-    section,
-    each("--missing 12", "--missing 12 --missing 0.8"),
-  )
+  codes = each("--missing 12", "--missing 12 --missing 0.8")
+  expect run_on_rows("-t 0.2 {codes}", forecasts, readings) == reported(summary, section)
 }
 
 test "a code that's too large to be an amount is missing too" with scenarios {
-  with_rows([daytime_forecast("Kew", "0.8")], [reading("Kew", 6, 18, "9.96921E+36")], () => {
-    ran = run_command("--threshold 0.2 --missing 9.96921e36 forecasts.csv readings.csv")
-    expect (ran.exit_code, ran.stderr) == (0, "")
-    expect ran.stdout.contains("Excluded 1 (missing)")
-  })
+  forecasts = [daytime_forecast("Kew", "0.8")]
+  readings = [reading("Kew", 6, 18, "9.96921E+36")]
+  ran = run_on_rows("--threshold 0.2 --missing 9.96921e36", forecasts, readings)
+  expect (ran.exit_code, ran.stderr) == (0, "")
+  expect ran.stdout.contains("Excluded 1 (missing)")
 }
 
 test "a code has to be a number with at most six places, and the help has it" with scenarios {
-  with_rows([daytime_forecast("Kew", "0.8")], [reading("Kew", 6, 18, "0")], () => {
-    code = each("none", "NA", "nan", "inf", "0.0000001", "-1e-7", "9999,-999")
-    expect run_command("--threshold 0.2 --missing {code} forecasts.csv readings.csv")
-      == stopped(2, "--missing has to be a number with at most 6 decimal places (see --help)")
-    expect run_command("--help").stdout.contains("--missing CODE")
-  })
+  code = each("none", "NA", "nan", "inf", "0.0000001", "-1e-7", "9999,-999")
+  expect run_on_example("--threshold 0.2 --missing {code} forecasts.csv readings.csv")
+    == stopped(2, "--missing has to be a number with at most 6 decimal places (see --help)")
+  expect run_on_example("--help").stdout.contains("--missing CODE")
 }
 
 // Kew's forecasts for 06:00 to 18:00 on each day from March 4. A day with a `-` has none.
@@ -547,7 +527,8 @@ test "every bin has a row, unless its lead time has nothing scored" with scenari
     Nothing could be scored.
     Excluded 1 (missing): a reading in the window is marked as missing
     """
-  expect_report(forecasts, readings, summary, sections, "--bins 0,0.05,0.3,1")
+  expect run_on_rows("-t 0.2 --bins 0,0.05,0.3,1", forecasts, readings)
+    == reported_with_bins(summary, sections)
 }
 
 test "a probability is placed after its rounding, and the last bin includes 1" with scenarios {
@@ -572,7 +553,8 @@ test "a probability is placed after its rounding, and the last bin includes 1" w
     0.90  1.00       3  0.9500       2     0.6667
     Resolution is 0.1173 between bins and -0.0006 within them.
     """
-  expect_report(forecasts, readings, summary, sections, "--bins 10")
+  expect run_on_rows("-t 0.2 --bins 10", forecasts, readings)
+    == reported_with_bins(summary, sections)
 }
 
 test "even bins have the edges that are printed" with scenarios {
@@ -590,7 +572,8 @@ test "even bins have the edges that are printed" with scenarios {
     0.666667  1.000000       2  0.8333       2     1.0000
     Resolution is 0.1497 between bins and -0.0714 within them.
     """
-  expect_report(forecasts, readings, summary, sections, "--bins 3")
+  expect run_on_rows("-t 0.2 --bins 3", forecasts, readings)
+    == reported_with_bins(summary, sections)
 }
 
 test "resolution may be negative, but never -0.0000" with scenarios {
@@ -627,28 +610,27 @@ test "resolution may be negative, but never -0.0000" with scenarios {
     0.00  1.00       3  0.5000       1     0.3333
     Resolution is 0.0000 between bins and 0.0000 within them.
     """
-  expect_report(forecasts, readings, summary, sections, "--bins 1")
+  expect run_on_rows("-t 0.2 --bins 1", forecasts, readings)
+    == reported_with_bins(summary, sections)
 }
 
 test "a bin's mean is rounded once, and a half upward" with scenarios {
-  with_rows(daily_forecasts(24, "0.00005 0.500049 0.50005"), daily_readings("0 0 0"), () => {
-    expect run_command("-t 1 --bins 2 forecasts.csv readings.csv").stdout.contains("""
-      0.00  0.50       1  0.0001       0     0.0000
-      0.50  1.00       2  0.5000       0     0.0000
-      """)
-  })
+  forecasts = daily_forecasts(24, "0.00005 0.500049 0.50005")
+  readings = daily_readings("0 0 0")
+  expect run_on_rows("-t 1 --bins 2", forecasts, readings).stdout.contains("""
+    0.00  0.50       1  0.0001       0     0.0000
+    0.50  1.00       2  0.5000       0     0.0000
+    """)
 }
 
 test "wrong bins are a wrong option, and the help has the right ones" with scenarios {
-  with_rows(daily_forecasts(24, "0.2 0.8"), daily_readings("0 1"), () => {
-    wrong = each("0,0.5,0.5,1", "0,0.2,0.9", "0", "101", "-3", "2.5", "0,0.1234567,1")
-    expect run_command("--threshold 0.2 --bins {wrong} forecasts.csv readings.csv") == stopped(
-      2,
-      "--bins has to be a whole number from 1 to 100, or edges that rise from 0 to 1 with at "
-        + "most 6 decimal places, such as 0,0.05,0.3,1 (see --help)",
-    )
-    expect run_command("--help").stdout.contains("--bins N|EDGES")
-  })
+  wrong = each("0,0.5,0.5,1", "0,0.2,0.9", "0", "101", "-3", "2.5", "0,0.1234567,1")
+  expect run_on_example("--threshold 0.2 --bins {wrong} forecasts.csv readings.csv") == stopped(
+    2,
+    "--bins has to be a whole number from 1 to 100, or edges that rise from 0 to 1 with at "
+      + "most 6 decimal places, such as 0,0.05,0.3,1 (see --help)",
+  )
+  expect run_on_example("--help").stdout.contains("--bins N|EDGES")
 }
 
 test "thin bins are joined for each lead time, and excluded forecasts don't count" with scenarios {
@@ -685,27 +667,26 @@ test "thin bins are joined for each lead time, and excluded forecasts don't coun
     Resolution is 0.0000 between bins and 0.2275 within them.
     Excluded 1 (missing): a reading in the window is marked as missing
     """
-  expect_report(forecasts, readings, summary, sections, "--bins 8 --min-count 3 --missing 9999")
+  expect run_on_rows("-t 0.2 --bins 8 --min-count 3 --missing 9999", forecasts, readings)
+    == reported_with_bins(summary, sections)
 }
 
 test "a least count has no upper limit" with scenarios {
-  with_rows(daily_forecasts(24, "0.2 0.8"), daily_readings("0 1"), () => {
-    count = each("2", "3", "99999999999999999999")
-    ran = run_command("-t 1 --bins 10 --min-count {count} forecasts.csv readings.csv")
-    expect (ran.exit_code, ran.stderr) == (0, "")
-    expect ran == run_command("-t 1 --bins 1 forecasts.csv readings.csv")
-  })
+  forecasts = daily_forecasts(24, "0.2 0.8")
+  readings = daily_readings("0 1")
+  count = each("2", "3", "99999999999999999999")
+  ran = run_on_rows("-t 1 --bins 10 --min-count {count}", forecasts, readings)
+  expect (ran.exit_code, ran.stderr) == (0, "")
+  expect ran == run_on_rows("-t 1 --bins 1", forecasts, readings)
 }
 
 test "a least count has to be 1 or more, and needs bins, and the help has it" with scenarios {
-  with_rows(daily_forecasts(24, "0.2 0.8"), daily_readings("0 1"), () => {
-    wrong = each("0", "-1", "1.5", "few")
-    expect run_command("--threshold 0.2 --bins 2 --min-count {wrong} forecasts.csv readings.csv")
-      == stopped(2, "--min-count has to be a whole number of 1 or more (see --help)")
-    expect run_command("--threshold 0.2 --min-count 2 forecasts.csv readings.csv")
-      == stopped(2, "--min-count needs --bins (see --help)")
-    expect run_command("--help").stdout.contains("--min-count K")
-  })
+  wrong = each("0", "-1", "1.5", "few")
+  expect run_on_example("--threshold 0.2 --bins 2 --min-count {wrong} forecasts.csv readings.csv")
+    == stopped(2, "--min-count has to be a whole number of 1 or more (see --help)")
+  expect run_on_example("--threshold 0.2 --min-count 2 forecasts.csv readings.csv")
+    == stopped(2, "--min-count needs --bins (see --help)")
+  expect run_on_example("--help").stdout.contains("--min-count K")
 }
 
 test "a forecast that's listed three times counts once" with scenarios {
@@ -729,7 +710,7 @@ test "a forecast that's listed three times counts once" with scenarios {
            0.30       1       0     0.0000
            0.80       1       1     1.0000
     """
-  expect_report(forecasts, readings, summary, section)
+  expect run_on_rows("-t 0.2", forecasts, readings) == reported(summary, section)
 }
 
 test "downloads may overlap, whatever their spelling and their other columns" with scenarios {
@@ -758,12 +739,12 @@ test "downloads may overlap, whatever their spelling and their other columns" wi
            0.10       1       0     0.0000
            0.70       2       1     0.5000
     """
-  with_rows([], readings, () => {
-    write_file("february.csv", february)
-    write_file("march.csv", march)
-    expect run_command("--threshold 0.2 february.csv readings.csv march.csv")
-      == CommandResult { stdout: whole_report(summary, section) }
-  })
+  ran = run_on_files("--threshold 0.2 february.csv readings.csv march.csv", [
+    ("february.csv", february),
+    ("readings.csv", reading_file(readings)),
+    ("march.csv", march),
+  ])
+  expect ran == reported(summary, section)
 }
 
 test "files that are given twice have each exclusion counted once" with scenarios {
@@ -790,7 +771,11 @@ test "files that are given twice have each exclusion counted once" with scenario
     Stations with forecasts but no readings:
       Lille
     """
-  expect_report(forecasts, readings, summary, sections, "forecasts.csv readings.csv")
+  ran = run_on_files("-t 0.2 forecasts.csv readings.csv forecasts.csv readings.csv", [
+    ("forecasts.csv", forecast_file(forecasts)),
+    ("readings.csv", reading_file(readings)),
+  ])
+  expect ran == reported(summary, sections)
 }
 
 test "forecasts for the same hours aren't taken for repeats" with scenarios {
@@ -822,7 +807,7 @@ test "forecasts for the same hours aren't taken for repeats" with scenarios {
     Probability  Scored  Rained  Frequency
            0.60       1       1     1.0000
     """
-  expect_report(forecasts, readings, summary, sections)
+  expect run_on_rows("-t 0.2", forecasts, readings) == reported(summary, sections)
 }
 
 test "a repeat doesn't help a bin to reach its least count" with scenarios {
@@ -847,7 +832,8 @@ test "a repeat doesn't help a bin to reach its least count" with scenarios {
     0.00  1.00       3  0.5000       2     0.6667
     Resolution is 0.0000 between bins and 0.1533 within them.
     """
-  expect_report(forecasts, readings, summary, section, "--bins 2 --min-count 2")
+  expect run_on_rows("-t 0.2 --bins 2 --min-count 2", forecasts, readings)
+    == reported_with_bins(summary, section)
 }
 
 test "a bad row below a repeat is pointed out by its true line" with scenarios {
@@ -856,10 +842,9 @@ test "a bad row below a repeat is pointed out by its true line" with scenarios {
     "Kew,2026-03-01T06:00Z,24,12,0.8",
     "Kew,2026-03-02T06:00Z,24,12,1.5",
   ]
-  with_rows(forecasts, ["Kew,2026-03-02T06:00Z,2026-03-02T18:00Z,1.0"], () => {
-    expect run_command("--threshold 0.2 forecasts.csv readings.csv")
-      == stopped(1, `forecasts.csv:4: probability is "1.5": expected a probability from 0 to 1`)
-  })
+  readings = ["Kew,2026-03-02T06:00Z,2026-03-02T18:00Z,1.0"]
+  expect run_on_rows("-t 0.2", forecasts, readings)
+    == stopped(1, `forecasts.csv:4: probability is "1.5": expected a probability from 0 to 1`)
 }
 
 const stray_quote = "a stray quote may have swallowed rows: "
@@ -875,11 +860,11 @@ test "ditto marks in the last column don't lose forecasts" with scenarios {
     Kew,2026-03-05T06:00Z,24,12,0.6,"
     Kew,2026-03-06T06:00Z,24,12,0.7,d
     """
-  with_example(() => {
-    write_file("forecasts.csv", forecasts)
-    expect run_command("--threshold 0.2 forecasts.csv readings.csv")
-      == stopped(1, "forecasts.csv:3: {stray_quote}")
-  })
+  ran = run_on_files("--threshold 0.2 forecasts.csv readings.csv", [
+    ("forecasts.csv", forecasts),
+    ("readings.csv", example_readings),
+  ])
+  expect ran == stopped(1, "forecasts.csv:3: {stray_quote}")
 }
 
 test "ditto marks in the first column don't lose readings" with scenarios {
@@ -890,11 +875,11 @@ test "ditto marks in the first column don't lose readings" with scenarios {
     ",Kew,2026-03-04T06:00Z,2026-03-04T18:00Z,1
     ",Kew,2026-03-05T06:00Z,2026-03-05T18:00Z,0
     """
-  with_example(() => {
-    write_file("readings.csv", readings)
-    expect run_command("--threshold 0.2 forecasts.csv readings.csv")
-      == stopped(1, "readings.csv:4: {stray_quote}")
-  })
+  ran = run_on_files("--threshold 0.2 forecasts.csv readings.csv", [
+    ("forecasts.csv", example_forecasts),
+    ("readings.csv", readings),
+  ])
+  expect ran == stopped(1, "readings.csv:4: {stray_quote}")
 }
 
 test "a quoted cell that can't hold a row is read" with scenarios {
@@ -920,11 +905,11 @@ test "a quoted cell that can't hold a row is read" with scenarios {
            0.20       1       0     0.0000
            0.80       2       1     0.5000
     """
-  with_rows([], readings, () => {
-    write_file("forecasts.csv", forecasts)
-    expect run_command("--threshold 0.2 forecasts.csv readings.csv")
-      == CommandResult { stdout: whole_report(summary, section) }
-  })
+  ran = run_on_files("--threshold 0.2 forecasts.csv readings.csv", [
+    ("forecasts.csv", forecasts),
+    ("readings.csv", reading_file(readings)),
+  ])
+  expect ran == reported(summary, section)
 }
 
 test "an amount that's nearly a code stops the run, and is shown rounded" with scenarios {
@@ -940,13 +925,15 @@ test "an amount that's nearly a code stops the run, and is shown rounded" with s
       `5: amount is "999.999": 999.999000 is within one part in a million of the code 1000.000000`,
     ),
   )
-  with_rows(daily_forecasts(24, "0.2 0.2 0.8 0.8"), daily_readings(amounts), () => {
-    expect run_command("--threshold 0.2 --missing {code} forecasts.csv readings.csv")
-      == stopped(1, "readings.csv:{found}. If it's a code too, name it with --missing")
-  })
+  forecasts = daily_forecasts(24, "0.2 0.2 0.8 0.8")
+  readings = daily_readings(amounts)
+  expect run_on_rows("--threshold 0.2 --missing {code}", forecasts, readings)
+    == stopped(1, "readings.csv:{found}. If it's a code too, name it with --missing")
 }
 
 test "an amount that equals a code is missing, however near another it is" with scenarios {
+  forecasts = daily_forecasts(24, "0.2 0.2 0.8 0.8")
+  readings = daily_readings("0 999.9000244140625 999.9 999.901024")
   summary = """
     Lead  Scored  Excluded   Brier  Reliability  Resolution  Uncertainty
      24h       2         2  0.0400       0.0400      0.2500       0.2500
@@ -958,13 +945,8 @@ test "an amount that equals a code is missing, however near another it is" with 
            0.80       1       1     1.0000
     Excluded 2 (missing): a reading in the window is marked as missing
     """
-  expect_report(
-    daily_forecasts(24, "0.2 0.2 0.8 0.8"),
-    daily_readings("0 999.9000244140625 999.9 999.901024"),
-    summary,
-    section,
-    "--missing 999.9 --missing 999.900024",
-  )
+  expect run_on_rows("-t 0.2 --missing 999.9 --missing 999.900024", forecasts, readings)
+    == reported(summary, section)
 }
 
 test "an option that takes one value can't be given twice, in any spelling" with scenarios {
@@ -978,10 +960,8 @@ test "an option that takes one value can't be given twice, in any spelling" with
     ("--bins=junk -t 1 --bins 0,0.5,1", "--bins"),
     ("-t 1 --bins 2 --min-count 3 --min-count=3", "--min-count"),
   )
-  with_example(() => {
-    expect run_command("{options} forecasts.csv readings.csv")
-      == stopped(2, "{name} was given twice (see --help)")
-  })
+  expect run_on_example("{options} forecasts.csv readings.csv")
+    == stopped(2, "{name} was given twice (see --help)")
 }
 
 fn stopped_by_second_probability(later: Str, first: Str) -> CommandResult {
@@ -993,29 +973,25 @@ fn stopped_by_second_probability(later: Str, first: Str) -> CommandResult {
 }
 
 test "a second probability is refused with the first row that listed its forecast" with scenarios {
-  header = "station,issued,lead,window,probability\n"
-  with_rows([], ["Kew,2026-03-02T06:00Z,2026-03-02T18:00Z,1.0"], () => {
-    write_file(
-      "february.csv",
-      "{header}Kew,2026-02-28T06:00Z,24,12,0.1\nKew,2026-03-01T06:00Z,24,12,0.8\n",
-    )
-    write_file("again.csv", "{header}Kew,2026-03-01T06:00Z,24,12,0.80\n")
-    write_file("march.csv", "{header}Kew,2026-03-01T07:00+01:00,1d,720m,0.7\n")
-    expect run_command("--threshold 0.2 february.csv again.csv readings.csv march.csv")
-      == stopped_by_second_probability("march.csv:2", "february.csv:3")
-  })
+  february = ["Kew,2026-02-28T06:00Z,24,12,0.1", "Kew,2026-03-01T06:00Z,24,12,0.8"]
+  ran = run_on_files("--threshold 0.2 february.csv again.csv readings.csv march.csv", [
+    ("february.csv", forecast_file(february)),
+    ("again.csv", forecast_file(["Kew,2026-03-01T06:00Z,24,12,0.80"])),
+    ("readings.csv", reading_file(["Kew,2026-03-02T06:00Z,2026-03-02T18:00Z,1.0"])),
+    ("march.csv", forecast_file(["Kew,2026-03-01T07:00+01:00,1d,720m,0.7"])),
+  ])
+  expect ran == stopped_by_second_probability("march.csv:2", "february.csv:3")
 }
 
 fn expect_as_model(forecasts: [Forecast], readings: [Observation], bins: EvenBins?) {
   half = readings.size / 2
-  scenarios.run(main, autostart: false, () => {
-    write_file("early.csv", reading_csv(readings[..half]))
-    write_file("forecasts.csv", forecast_csv(forecasts))
-    write_file("late.csv", reading_csv(readings[half..]))
-    ran = run_command("-t 2 {bin_options(bins)} early.csv forecasts.csv late.csv")
-    expect (ran.exit_code, ran.stderr) == (0, "")
-    report_model.expect_match(ran.stdout, without_repeats(forecasts), readings, bins)
-  })
+  ran = run_on_files("-t 2 {bin_options(bins)} early.csv forecasts.csv late.csv", [
+    ("early.csv", reading_csv(readings[..half])),
+    ("forecasts.csv", forecast_csv(forecasts)),
+    ("late.csv", reading_csv(readings[half..])),
+  ])
+  expect (ran.exit_code, ran.stderr) == (0, "")
+  report_model.expect_match(ran.stdout, without_repeats(forecasts), readings, bins)
 }
 
 test "what main prints matches a plain model" (drawn: Forecasts, readings: Observations)
@@ -1053,21 +1029,21 @@ fn expect_as_na(drawn: [Forecast], readings: [Observation], first: AnyNumber, se
   )
 
   half = readings.size / 2
-  scenarios.run(main, autostart: false, () => {
-    write_file("forecasts.csv", forecast_csv(without_repeats(drawn)))
-    write_file("marked.csv", reading_csv(marked))
-    write_file("early.csv", reading_csv(readings[..half], "{first}"))
-    write_file("late.csv", reading_csv(readings[half..], "{second}00"))
-    codes = "--missing {first} --missing={second} --missing {first}"
-    ran = run_command("-t 2 early.csv {codes} forecasts.csv late.csv")
-    if is_near_a_code {
-      expect (ran.exit_code, ran.stdout) == (1, "")
-      expect ran.stderr.contains("is within one part in a million of the code")
-    } else {
-      expect (ran.exit_code, ran.stderr) == (0, "")
-      expect ran == run_command("-t 2 forecasts.csv marked.csv")
-    }
-  })
+  files: List<(Str, [u8])> = [
+    ("forecasts.csv", forecast_csv(without_repeats(drawn))),
+    ("marked.csv", reading_csv(marked)),
+    ("early.csv", reading_csv(readings[..half], "{first}")),
+    ("late.csv", reading_csv(readings[half..], "{second}00")),
+  ]
+  codes = "--missing {first} --missing={second} --missing {first}"
+  ran = run_on_files("-t 2 early.csv {codes} forecasts.csv late.csv", files)
+  if is_near_a_code {
+    expect (ran.exit_code, ran.stdout) == (1, "")
+    expect ran.stderr.contains("is within one part in a million of the code")
+  } else {
+    expect (ran.exit_code, ran.stderr) == (0, "")
+    expect ran == run_on_files("-t 2 forecasts.csv marked.csv", files)
+  }
 }
 
 test "named codes give just the report that NA would" (
@@ -1091,18 +1067,18 @@ test "giving a file twice gives just the report that giving it once does" (
   forecasts = in_agreement(drawn)
   half = forecasts.size / 2
   once: List<Text> = ["early.csv", "readings.csv", "late.csv"]
-  scenarios.run(main, autostart: false, () => {
-    write_file("early.csv", forecast_csv(forecasts[..half]))
-    write_file("readings.csv", reading_csv(readings))
-    write_file("late.csv", forecast_csv(forecasts[half..]))
-    ran = run_command("-t 2 {bin_options(bins)} {once.join(" ")}")
-    expect (ran.exit_code, ran.stderr) == (0, "")
-    for file in once {
-      var twice = copy once
-      twice.insert(Int(position) % (once.size + 1), file)
-      expect run_command("-t 2 {bin_options(bins)} {twice.join(" ")}") == ran
-    }
-  })
+  files: List<(Str, [u8])> = [
+    ("early.csv", forecast_csv(forecasts[..half])),
+    ("readings.csv", reading_csv(readings)),
+    ("late.csv", forecast_csv(forecasts[half..])),
+  ]
+  ran = run_on_files("-t 2 {bin_options(bins)} {once.join(" ")}", files)
+  expect (ran.exit_code, ran.stderr) == (0, "")
+  for file in once {
+    var twice = copy once
+    twice.insert(Int(position) % (once.size + 1), file)
+    expect run_on_files("-t 2 {bin_options(bins)} {twice.join(" ")}", files) == ran
+  }
 }
 
 test "the run stops at the first row that gives a forecast a second probability, and names both" (
@@ -1117,18 +1093,17 @@ test "the run stops at the first row that gives a forecast a second probability,
     "a.csv:{2 * (at - cut) + 3}"
   })
 
-  scenarios.run(main, autostart: false, () => {
-    write_file("z.csv", forecast_csv(drawn[..cut]))
-    write_file("readings.csv", example_readings)
-    write_file("a.csv", forecast_csv(drawn[cut..]).replace("\n", "\n\n"))
-    ran = run_command("-t 2 z.csv readings.csv a.csv")
-    for at, each in drawn {
-      first = drawn.find_where(other => is_repeat_of(each, other)) else panic("it repeats itself")
-      if each == drawn[first] { continue }
-      expect ran == stopped_by_second_probability(places[at], places[first])
-      return
-    }
+  ran = run_on_files("-t 2 z.csv readings.csv a.csv", [
+    ("z.csv", forecast_csv(drawn[..cut])),
+    ("readings.csv", example_readings),
+    ("a.csv", forecast_csv(drawn[cut..]).replace("\n", "\n\n")),
+  ])
+  for at, each in drawn {
+    first = drawn.find_where(other => is_repeat_of(each, other)) else panic("it repeats itself")
+    if each == drawn[first] { continue }
+    expect ran == stopped_by_second_probability(places[at], places[first])
+    return
+  }
 
-    expect (ran.exit_code, ran.stderr) == (0, "")
-  })
+  expect (ran.exit_code, ran.stderr) == (0, "")
 }

@@ -15,7 +15,7 @@ pub fn row(probability: Probability, forecasts: Int, wet: Int) -> Row {
 pub const forecast_header = "station,issued,lead,window,probability\n"
 pub const reading_header = "station,start,end,amount\n"
 
-pub fn forecast_file(rows: [Text]) -> Text { forecast_header + lines(rows) }
-pub fn reading_file(rows: [Text]) -> Text { reading_header + lines(rows) }
+pub fn forecast_file(rows: [Str]) -> Text { forecast_header + lines(rows) }
+pub fn reading_file(rows: [Str]) -> Text { reading_header + lines(rows) }
 
-fn lines(rows: [Text]) -> Text { rows.map(each => "{each}\n").join("") }
+fn lines(rows: [Str]) -> Text { rows.map(each => "{each}\n").join("") }

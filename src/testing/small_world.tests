@@ -23,17 +23,21 @@ pub type Observations = List<Observation> where it.size <= 12
 fn timestamp(hour: Int) -> Text { "2026-03-01T{12 + hour}:00Z" }
 
 pub fn forecast_csv(forecasts: [Forecast]) -> Text {
-  forecast_file(forecasts.map(each => {
+  rows = forecasts.map(each => {
     issued = timestamp(each.start - each.lead)
     "{each.station.name},{issued},{each.lead},{each.length},0.{25 * each.quarters}"
-  }))
+  })
+
+  forecast_file(rows)
 }
 
 pub fn reading_csv(readings: [Observation], if_missing: Str = "NA") -> Text {
-  reading_file(readings.map(each => {
+  rows = readings.map(each => {
     amount = if each.rain is some(rain) { "{rain}" } else { "{if_missing}" }
     "{each.station.name},{timestamp(each.start)},{timestamp(each.start + each.length)},{amount}"
-  }))
+  })
+
+  reading_file(rows)
 }
 
 pub fn is_repeat_of(later: Forecast, earlier: Forecast) -> Bool {
