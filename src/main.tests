@@ -2,7 +2,9 @@
 import server/scenarios { CommandResult, run_command, start_command }
 import ./testing/gauge_model { Rain }
 import ./testing/report_model
-import ./testing/samples { forecast_file, reading_file, reading_header }
+import ./testing/samples {
+  daily_forecasts, daily_readings, forecast, forecast_file, reading, reading_file, reading_header,
+}
 import ./testing/small_world {
   EvenBins, Forecast, Forecasts, Observation, Observations, bin_options, forecast_csv, in_agreement,
   is_repeat_of, reading_csv, without_repeats,
@@ -78,7 +80,7 @@ test "bad input prints no scores, and exits with 1" with scenarios {
   ran = run_on_files("-t 1 forecasts.csv readings.csv bad.csv", [
     ("forecasts.csv", example_forecasts),
     ("readings.csv", example_readings),
-    ("bad.csv", reading_file(["Kew,2026-03-02T06:00Z,2026-03-02T12:00Z,-999"])),
+    ("bad.csv", reading_file([reading("Kew", 6, 12, "-999")])),
   ])
   expect ran == stopped(
     1,
@@ -156,43 +158,34 @@ test "a reader that goes away ends the tool with 141" with scenarios {
   })
 }
 
-// Expects these readings to exclude Kew's forecast for 06:00 to 18:00 on March 2.
-fn expect_excluded(readings: [Str], reason: Str) {
+// Expects these readings to exclude Kew's forecast for 06:00 to 18:00.
+fn expect_excluded(readings: [Text], reason: Str) {
+  lead = each(0, 24)
   summary = """
     Lead  Scored  Excluded  Brier  Reliability  Resolution  Uncertainty
-     24h       0         1      -            -           -            -
+    {"{lead}h".pad_start(4)}       0         1      -            -           -            -
     """
-  section = "Lead 24h (windows of 12h)\nNothing could be scored.\nExcluded 1 {reason}"
-  expect run_on_rows("-t 0.2", ["Kew,2026-03-01T06:00Z,24,12,0.8"], readings)
+  section = "Lead {lead}h (windows of 12h)\nNothing could be scored.\nExcluded 1 {reason}"
+  expect run_on_rows("-t 0.2", [forecast("Kew", 6, 18, "0.8", lead)], readings)
     == reported(summary, section)
 }
 
-const daily_total = "Kew,2026-03-02T00:00Z,2026-03-03T00:00Z,3"
-
 test "a daily total doesn't hide a missing reading inside the window" with scenarios {
   readings = [
-    "Kew,2026-03-02T06:00Z,2026-03-02T12:00Z,0.1",
-    "Kew,2026-03-02T12:00Z,2026-03-02T18:00Z,NA",
-    daily_total,
+    reading("Kew", 6, 12, "0.1"),
+    reading("Kew", 12, 18, "NA"),
+    reading("Kew", 0, 24, "3"),
   ]
   expect_excluded(readings, "(missing): a reading in the window is marked as missing")
 }
 
 test "a missing reading counts even if it's only partly inside the window" with scenarios {
-  readings = [
-    "Kew,2026-03-02T03:00Z,2026-03-02T09:00Z,",
-    "Kew,2026-03-02T09:00Z,2026-03-02T18:00Z,0",
-    daily_total,
-  ]
+  readings = [reading("Kew", 3, 9, ""), reading("Kew", 9, 18, "0"), reading("Kew", 0, 24, "3")]
   expect_excluded(readings, "(missing): a reading in the window is marked as missing")
 }
 
 test "a missing reading that only touches the window doesn't count" with scenarios {
-  readings = [
-    "Kew,2026-03-02T00:00Z,2026-03-02T06:00Z,NA",
-    "Kew,2026-03-02T18:00Z,2026-03-03T00:00Z,NA",
-    daily_total,
-  ]
+  readings = [reading("Kew", 0, 6, "NA"), reading("Kew", 18, 24, "NA"), reading("Kew", 0, 24, "3")]
   expect_excluded(
     readings,
     "(overhang): the readings span the window, but no run of them fits it exactly",
@@ -200,26 +193,22 @@ test "a missing reading that only touches the window doesn't count" with scenari
 }
 
 test "a gap comes ahead of a missing reading that another reading covers" with scenarios {
-  readings = [
-    "Kew,2026-03-02T06:00Z,2026-03-02T09:00Z,NA",
-    "Kew,2026-03-02T00:00Z,2026-03-02T12:00Z,3",
-    "Kew,2026-03-02T15:00Z,2026-03-02T18:00Z,0",
-  ]
+  readings = [reading("Kew", 6, 9, "NA"), reading("Kew", 0, 12, "3"), reading("Kew", 15, 18, "0")]
   expect_excluded(readings, "(gap): no reading is listed for some or all of the window")
 }
 
 test "a missing reading excludes only the windows that no measured readings fit" with scenarios {
   forecasts = [
-    "Kew,2026-03-01T00:00Z,24,12,0.1",
-    "Kew,2026-03-01T00:00Z,36,12,0.7",
-    "Kew,2026-02-28T00:00Z,48,24,0.6",
+    forecast("Kew", 0, 12, "0.1", lead: 24),
+    forecast("Kew", 12, 24, "0.7", lead: 36),
+    forecast("Kew", 0, 24, "0.6", lead: 48),
   ]
   readings = [
-    "Kew,2026-03-02T00:00Z,2026-03-02T06:00Z,0",
-    "Kew,2026-03-02T06:00Z,2026-03-02T12:00Z,0.1",
-    "Kew,2026-03-02T12:00Z,2026-03-02T18:00Z,NA",
-    "Kew,2026-03-02T18:00Z,2026-03-03T00:00Z,0",
-    daily_total,
+    reading("Kew", 0, 6, "0"),
+    reading("Kew", 6, 12, "0.1"),
+    reading("Kew", 12, 18, "NA"),
+    reading("Kew", 18, 24, "0"),
+    reading("Kew", 0, 24, "3"),
   ]
   summary = """
     Lead  Scored  Excluded   Brier  Reliability  Resolution  Uncertainty
@@ -245,21 +234,21 @@ test "a missing reading excludes only the windows that no measured readings fit"
 
 test "each station's reason comes from its own readings" with scenarios {
   forecasts = [
-    "Kew,2026-03-01T06:00Z,24,12,0.8",
-    "Ayr,2026-03-01T06:00Z,24,12,0.3",
-    "Lille,2026-03-01T06:00Z,24,12,0.5",
+    forecast("Kew", 6, 18, "0.8", lead: 24),
+    forecast("Ayr", 6, 18, "0.3", lead: 24),
+    forecast("Lille", 6, 18, "0.5", lead: 24),
   ]
   readings = [
     // A conflict stands, whatever is missing.
-    "Kew,2026-03-02T06:00Z,2026-03-02T18:00Z,0",
-    "Kew,2026-03-02T06:00Z,2026-03-02T12:00Z,1",
-    "Kew,2026-03-02T12:00Z,2026-03-02T18:00Z,0",
-    "Kew,2026-03-02T08:00Z,2026-03-02T09:00Z,NA",
-    "Ayr,2026-03-02T00:00Z,2026-03-03T00:00Z,0",
+    reading("Kew", 6, 18, "0"),
+    reading("Kew", 6, 12, "1"),
+    reading("Kew", 12, 18, "0"),
+    reading("Kew", 8, 9, "NA"),
+    reading("Ayr", 0, 24, "0"),
     // A long outage reaches the window, though one that starts later doesn't.
-    "Lille,2026-02-28T00:00Z,2026-03-02T07:00Z,NA",
-    "Lille,2026-03-01T00:00Z,2026-03-01T01:00Z,NA",
-    "Lille,2026-03-02T00:00Z,2026-03-03T00:00Z,2",
+    reading("Lille", -48, 7, "NA"),
+    reading("Lille", -24, -23, "NA"),
+    reading("Lille", 0, 24, "2"),
   ]
   summary = """
     Lead  Scored  Excluded  Brier  Reliability  Resolution  Uncertainty
@@ -277,15 +266,15 @@ test "each station's reason comes from its own readings" with scenarios {
 
 test "stations with no readings are named once each, in order, and are gaps" with scenarios {
   forecasts = [
-    "kew,2026-03-01T06:00Z,24,12,0",
-    "Kew,2026-03-01T06:00Z,24,12,0.8",
-    "Ayr,2026-03-01T06:00Z,24,12,0",
-    "Ayr,2026-03-02T06:00Z,24,12,0",
+    forecast("kew", 6, 18, "0", lead: 24),
+    forecast("Kew", 6, 18, "0.8", lead: 24),
+    forecast("Ayr", 6, 18, "0", lead: 24),
+    forecast("Ayr", 30, 42, "0", lead: 24),
   ]
   readings = [
     // Kew has a reading, though it's missing, and Lille has no forecasts. So neither is named.
-    "Kew,2026-03-02T06:00Z,2026-03-02T18:00Z,NA",
-    "Lille,2026-03-02T06:00Z,2026-03-02T18:00Z,0",
+    reading("Kew", 6, 18, "NA"),
+    reading("Lille", 6, 18, "0"),
   ]
   summary = """
     Lead  Scored  Excluded  Brier  Reliability  Resolution  Uncertainty
@@ -304,45 +293,18 @@ test "stations with no readings are named once each, in order, and are gaps" wit
   expect run_on_rows("-t 0.2", forecasts, readings) == reported(summary, sections)
 }
 
-// A forecast for 06:00 to 18:00 on March 1.
-fn daytime_forecast(station: Str, probability: Str) -> Text {
-  "{station},2026-03-01T06:00Z,0,12,{probability}"
-}
-
-// A reading between two hours of March 1.
-fn reading(station: Str, start: Int, end: Int, amount: Str) -> Text {
-  "{station},2026-03-01T{start.zero_pad(2)}:00Z,2026-03-01T{end.zero_pad(2)}:00Z,{amount}"
-}
-
-fn expect_daytime_conflict(readings: [Text]) {
-  summary = """
-    Lead  Scored  Excluded  Brier  Reliability  Resolution  Uncertainty
-      0h       0         1      -            -           -            -
-    """
-  section = """
-    Lead 0h (windows of 12h)
-    Nothing could be scored.
-    Excluded 1 (conflict): overlapping readings disagree on whether it rained
-    """
-  expect run_on_rows("-t 0.2", [daytime_forecast("Kew", "0.8")], readings)
-    == reported(summary, section)
-}
-
 test "a dry total conflicts with rain inside it, though the rest is missing" with scenarios {
-  expect_daytime_conflict([
-    reading("Kew", 6, 18, "0"),
-    reading("Kew", 6, 12, "5"),
-    reading("Kew", 12, 18, "NA"),
-  ])
+  readings = [reading("Kew", 6, 18, "0"), reading("Kew", 6, 12, "5"), reading("Kew", 12, 18, "NA")]
+  expect_excluded(readings, "(conflict): overlapping readings disagree on whether it rained")
 }
 
 test "readings inside a dry total add up if they lie apart, but not if they overlap"
     with scenarios {
   forecasts = [
-    daytime_forecast("Apart", "0.8"),
-    daytime_forecast("Below", "0.2"),
-    daytime_forecast("Overlap", "0.2"),
-    daytime_forecast("Repeat", "0.2"),
+    forecast("Apart", 6, 18, "0.8"),
+    forecast("Below", 6, 18, "0.2"),
+    forecast("Overlap", 6, 18, "0.2"),
+    forecast("Repeat", 6, 18, "0.2"),
   ]
   readings = [
     reading("Apart", 6, 18, "0.1"),
@@ -371,21 +333,22 @@ test "readings inside a dry total add up if they lie apart, but not if they over
 }
 
 test "two small readings contradict a dry total, though a larger one hides them" with scenarios {
-  expect_daytime_conflict([
+  readings = [
     reading("Kew", 6, 18, "0"),
     reading("Kew", 6, 12, "0.15"),
     reading("Kew", 7, 8, "0.1"),
     reading("Kew", 9, 10, "0.1"),
-  ])
+  ]
+  expect_excluded(readings, "(conflict): overlapping readings disagree on whether it rained")
 }
 
 test "only a dry window is contradicted, and only by rain that's wholly inside it" with scenarios {
   forecasts = [
-    daytime_forecast("Across", "0.2"),
-    daytime_forecast("Both", "0.2"),
-    daytime_forecast("Wet", "0.8"),
-    daytime_forecast("Gap", "0.8"),
-    daytime_forecast("Outage", "0.8"),
+    forecast("Across", 6, 18, "0.2"),
+    forecast("Both", 6, 18, "0.2"),
+    forecast("Wet", 6, 18, "0.8"),
+    forecast("Gap", 6, 18, "0.8"),
+    forecast("Outage", 6, 18, "0.8"),
   ]
   readings = [
     reading("Across", 6, 18, "0"),
@@ -394,7 +357,7 @@ test "only a dry window is contradicted, and only by rain that's wholly inside i
     reading("Both", 6, 18, "NA"),
     reading("Wet", 6, 18, "3"),
     reading("Wet", 6, 12, "0"),
-    "Wet,2026-03-01T00:00Z,2026-03-02T00:00Z,0",
+    reading("Wet", 0, 24, "0"),
     reading("Gap", 6, 12, "5"),
     reading("Outage", 6, 12, "5"),
     reading("Outage", 12, 18, "NA"),
@@ -416,10 +379,10 @@ test "only a dry window is contradicted, and only by rain that's wholly inside i
 
 test "every code that's named is missing, and one that isn't may stop the run" with scenarios {
   forecasts = [
-    daytime_forecast("Kew", "0.8"),
-    daytime_forecast("Lille", "0.8"),
-    daytime_forecast("Oban", "0.8"),
-    daytime_forecast("Wick", "0.2"),
+    forecast("Kew", 6, 18, "0.8"),
+    forecast("Lille", 6, 18, "0.8"),
+    forecast("Oban", 6, 18, "0.8"),
+    forecast("Wick", 6, 18, "0.2"),
   ]
   readings = [
     reading("Kew", 6, 12, "0"),
@@ -470,7 +433,7 @@ test "a code applies to no other column, and not to a window's total" with scena
 }
 
 test "a code that's too large to be an amount is missing too" with scenarios {
-  forecasts = [daytime_forecast("Kew", "0.8")]
+  forecasts = [forecast("Kew", 6, 18, "0.8")]
   readings = [reading("Kew", 6, 18, "9.96921E+36")]
   ran = run_on_rows("--threshold 0.2 --missing 9.96921e36", forecasts, readings)
   expect (ran.exit_code, ran.stderr) == (0, "")
@@ -482,28 +445,6 @@ test "a code has to be a number with at most six places, and the help has it" wi
   expect run_on_example("--threshold 0.2 --missing {code} forecasts.csv readings.csv")
     == stopped(2, "--missing has to be a number with at most 6 decimal places (see --help)")
   expect run_on_example("--help").stdout.contains("--missing CODE")
-}
-
-// Kew's forecasts for 06:00 to 18:00 on each day from March 4. A day with a `-` has none.
-fn daily_forecasts(lead: Int, probabilities: Str) -> List<Text> {
-  var rows = List<Text>()
-  for day, probability in probabilities.words().list() {
-    issued = Moment.from_seconds(1_772_604_000) + day * 24h - lead * 1h
-    if probability != "-" { rows.push("Kew,{issued},{lead},12,{probability}") }
-  }
-
-  rows
-}
-
-// Kew's readings for the same hours.
-fn daily_readings(amounts: Str) -> List<Text> {
-  var rows = List<Text>()
-  for day, amount in amounts.words().list() {
-    date = "2026-03-{(4 + day).zero_pad(2)}"
-    rows.push("Kew,{date}T06:00Z,{date}T18:00Z,{amount}")
-  }
-
-  rows
 }
 
 test "every bin has a row, unless its lead time has nothing scored" with scenarios {
@@ -691,15 +632,12 @@ test "a least count has to be 1 or more, and needs bins, and the help has it" wi
 
 test "a forecast that's listed three times counts once" with scenarios {
   forecasts = [
-    "Kew,2026-03-01T06:00Z,24,12,0.8",
-    "Kew,2026-03-02T06:00Z,24,12,0.3",
-    "Kew,2026-03-01T06:00Z,24,12,0.8",
-    "Kew,2026-03-01T06:00Z,24,12,0.8",
+    forecast("Kew", 6, 18, "0.8", lead: 24),
+    forecast("Kew", 30, 42, "0.3", lead: 24),
+    forecast("Kew", 6, 18, "0.8", lead: 24),
+    forecast("Kew", 6, 18, "0.8", lead: 24),
   ]
-  readings = [
-    "Kew,2026-03-02T06:00Z,2026-03-02T18:00Z,1.0",
-    "Kew,2026-03-03T06:00Z,2026-03-03T18:00Z,0",
-  ]
+  readings = [reading("Kew", 6, 18, "1.0"), reading("Kew", 30, 42, "0")]
   summary = """
     Lead  Scored  Excluded   Brier  Reliability  Resolution  Uncertainty
      24h       2         0  0.0650       0.0650      0.2500       0.2500
@@ -749,14 +687,11 @@ test "downloads may overlap, whatever their spelling and their other columns" wi
 
 test "files that are given twice have each exclusion counted once" with scenarios {
   forecasts = [
-    "Kew,2026-03-01T06:00Z,24,12,0.4",
-    "Kew,2026-03-02T06:00Z,24,12,0.9",
-    "Lille,2026-03-01T06:00Z,24,12,0.5",
+    forecast("Kew", 6, 18, "0.4", lead: 24),
+    forecast("Kew", 30, 42, "0.9", lead: 24),
+    forecast("Lille", 6, 18, "0.5", lead: 24),
   ]
-  readings = [
-    "Kew,2026-03-02T06:00Z,2026-03-02T18:00Z,0.1",
-    "Kew,2026-03-03T06:00Z,2026-03-03T18:00Z,NA",
-  ]
+  readings = [reading("Kew", 6, 18, "0.1"), reading("Kew", 30, 42, "NA")]
   summary = """
     Lead  Scored  Excluded   Brier  Reliability  Resolution  Uncertainty
      24h       1         2  0.1600       0.1600      0.0000       0.0000
@@ -812,16 +747,12 @@ test "forecasts for the same hours aren't taken for repeats" with scenarios {
 
 test "a repeat doesn't help a bin to reach its least count" with scenarios {
   forecasts = [
-    "Kew,2026-03-01T06:00Z,24,12,0.2",
-    "Kew,2026-03-01T06:00Z,24,12,0.2",
-    "Kew,2026-03-02T06:00Z,24,12,0.6",
-    "Kew,2026-03-03T06:00Z,24,12,0.7",
+    forecast("Kew", 6, 18, "0.2", lead: 24),
+    forecast("Kew", 6, 18, "0.2", lead: 24),
+    forecast("Kew", 30, 42, "0.6", lead: 24),
+    forecast("Kew", 54, 66, "0.7", lead: 24),
   ]
-  readings = [
-    "Kew,2026-03-02T06:00Z,2026-03-02T18:00Z,0",
-    "Kew,2026-03-03T06:00Z,2026-03-03T18:00Z,1",
-    "Kew,2026-03-04T06:00Z,2026-03-04T18:00Z,5",
-  ]
+  readings = [reading("Kew", 6, 18, "0"), reading("Kew", 30, 42, "1"), reading("Kew", 54, 66, "5")]
   summary = """
     Lead  Scored  Excluded   Brier  Reliability  Resolution  Uncertainty
      24h       3         0  0.0967       0.0278      0.1533       0.2222
@@ -838,11 +769,11 @@ test "a repeat doesn't help a bin to reach its least count" with scenarios {
 
 test "a bad row below a repeat is pointed out by its true line" with scenarios {
   forecasts = [
-    "Kew,2026-03-01T06:00Z,24,12,0.8",
-    "Kew,2026-03-01T06:00Z,24,12,0.8",
-    "Kew,2026-03-02T06:00Z,24,12,1.5",
+    forecast("Kew", 6, 18, "0.8", lead: 24),
+    forecast("Kew", 6, 18, "0.8", lead: 24),
+    forecast("Kew", 30, 42, "1.5", lead: 24),
   ]
-  readings = ["Kew,2026-03-02T06:00Z,2026-03-02T18:00Z,1.0"]
+  readings = [reading("Kew", 6, 18, "1.0")]
   expect run_on_rows("-t 0.2", forecasts, readings)
     == stopped(1, `forecasts.csv:4: probability is "1.5": expected a probability from 0 to 1`)
 }

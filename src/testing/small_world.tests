@@ -1,7 +1,7 @@
 // The inputs that are generated for the whole command. Each type has few values, so that forecasts
 // and readings often meet.
 import ./gauge_model { Rain }
-import ./samples { forecast_file, reading_file }
+import ./samples { forecast, forecast_file, reading, reading_file }
 
 pub type Station = ayr | kew
 type Hour = Int where 0 <= it <= 2
@@ -20,12 +20,10 @@ pub data Observation { station: Station, start: Hour, length: Length, rain: Rain
 pub type Forecasts = List<Forecast> where 1 <= it.size <= 12
 pub type Observations = List<Observation> where it.size <= 12
 
-fn timestamp(hour: Int) -> Text { "2026-03-01T{12 + hour}:00Z" }
-
 pub fn forecast_csv(forecasts: [Forecast]) -> Text {
   rows = forecasts.map(each => {
-    issued = timestamp(each.start - each.lead)
-    "{each.station.name},{issued},{each.lead},{each.length},0.{25 * each.quarters}"
+    probability = "0.{25 * each.quarters}"
+    forecast(each.station.name, each.start, each.start + each.length, probability, each.lead)
   })
 
   forecast_file(rows)
@@ -34,7 +32,7 @@ pub fn forecast_csv(forecasts: [Forecast]) -> Text {
 pub fn reading_csv(readings: [Observation], if_missing: Str = "NA") -> Text {
   rows = readings.map(each => {
     amount = if each.rain is some(rain) { "{rain}" } else { "{if_missing}" }
-    "{each.station.name},{timestamp(each.start)},{timestamp(each.start + each.length)},{amount}"
+    reading(each.station.name, each.start, each.start + each.length, amount)
   })
 
   reading_file(rows)
