@@ -1,28 +1,29 @@
-// These tests run the real main on a simulated machine.
+// Runs the real main on a simulated machine. The tests here are of the whole report, and those in
+// command/ use the same helpers for one topic each.
 import server/scenarios { CommandResult, run_command, start_command }
 import ./testing/gauge_model { Rain }
 import ./testing/report_model
 import ./testing/samples {
-  daily_forecasts, daily_readings, forecast, forecast_file, reading, reading_file, reading_header,
+  daily_forecasts, daily_readings, forecast, forecast_file, reading, reading_file,
 }
 import ./testing/small_world {
-  EvenBins, Forecast, Forecasts, Observation, Observations, bin_options, forecast_csv, in_agreement,
-  is_repeat_of, reading_csv, without_repeats,
+  AnyNumber, EvenBins, Forecast, Forecasts, Observation, Observations, bin_options, forecast_csv,
+  in_agreement, is_repeat_of, reading_csv, without_repeats,
 }
 
-const example_forecasts: Str = embed "../example/forecasts.csv"
-const example_readings: Str = embed "../example/readings.csv"
+pub const example_forecasts: Str = embed "../example/forecasts.csv"
+pub const example_readings: Str = embed "../example/readings.csv"
 const example_report: Str = embed "../example/report.txt"
 
 // Runs the command on a machine that has just these files, each a name and its contents.
-fn run_on_files(arguments: Str, files: [(Str, [u8])]) -> CommandResult {
+pub fn run_on_files(arguments: Str, files: [(Str, [u8])]) -> CommandResult {
   var ran: CommandResult? = none
   scenarios.run(main, autostart: false, files: files, () => { ran = run_command(arguments) })
   ran else panic("a scene runs to its end")
 }
 
 // The machine has the example's forecasts.csv and readings.csv, for the arguments to name.
-fn run_on_example(arguments: Str) -> CommandResult {
+pub fn run_on_example(arguments: Str) -> CommandResult {
   run_on_files(arguments, [
     ("forecasts.csv", example_forecasts),
     ("readings.csv", example_readings),
@@ -30,7 +31,7 @@ fn run_on_example(arguments: Str) -> CommandResult {
 }
 
 // Puts the rows in forecasts.csv and readings.csv, and names those after the options.
-fn run_on_rows(options: Str, forecasts: [Str], readings: [Str]) -> CommandResult {
+pub fn run_on_rows(options: Str, forecasts: [Str], readings: [Str]) -> CommandResult {
   run_on_files("{options} forecasts.csv readings.csv", [
     ("forecasts.csv", forecast_file(forecasts)),
     ("readings.csv", reading_file(readings)),
@@ -50,100 +51,21 @@ fn printed(threshold: Str, paragraphs: [Str]) -> CommandResult {
 }
 
 // A run that printed a whole report, with no bins.
-fn reported(summary: Str, sections: Str) -> CommandResult {
+pub fn reported(summary: Str, sections: Str) -> CommandResult {
   printed("0.2", [summary, legend, sections])
 }
 
-fn reported_with_bins(summary: Str, sections: Str) -> CommandResult {
+pub fn reported_with_bins(summary: Str, sections: Str) -> CommandResult {
   printed("0.2", [summary, "{legend}\n{bins_legend}", sections])
 }
 
-fn stopped(exit_code: u8, message: Str) -> CommandResult {
+pub fn stopped(exit_code: u8, message: Str) -> CommandResult {
   CommandResult { exit_code, stderr: "brier: {message}\n" }
 }
 
 test "the example, with its files in any order and its readings repeated" with scenarios {
   files = each("forecasts.csv readings.csv", "readings.csv forecasts.csv readings.csv")
   expect run_on_example("--threshold 0.2 {files}") == CommandResult { stdout: example_report }
-}
-
-// Gives the command a file named bad.csv, ahead of the example's.
-fn run_on_bad_file(contents: [u8]) -> CommandResult {
-  run_on_files("-t 1 bad.csv forecasts.csv readings.csv", [
-    ("bad.csv", contents),
-    ("forecasts.csv", example_forecasts),
-    ("readings.csv", example_readings),
-  ])
-}
-
-test "bad input prints no scores, and exits with 1" with scenarios {
-  ran = run_on_files("-t 1 forecasts.csv readings.csv bad.csv", [
-    ("forecasts.csv", example_forecasts),
-    ("readings.csv", example_readings),
-    ("bad.csv", reading_file([reading("Kew", 6, 12, "-999")])),
-  ])
-  expect ran == stopped(
-    1,
-    `bad.csv:2: amount is "-999": expected an amount of 0 or more, or an empty cell or NA if it's missing`,
-  )
-  expect run_on_example("-t 1 readings.csv") == stopped(1, "the files have no forecasts")
-}
-
-test "any cell that can't be read stops the run, though good rows follow it" with scenarios {
-  good = each(example_forecasts, example_readings).lines()
-  columns = good[0].split(',').list()
-  at = each(0..5)
-  if at >= columns.size { return }
-
-  // Any text is a station's name, so there the bad cell is an empty one.
-  bad = if columns[at] == "station" { "" } else { "-1" }
-  var cells = good[2].split(',').list()
-  cells[at] = bad
-  ran = run_on_bad_file("{good[0]}\n{good[1]}\n{cells.join(",")}\n{good[3]}\n")
-  expect (ran.exit_code, ran.stdout) == (1, "")
-  expect ran.stderr.starts_with("brier: bad.csv:3: {columns[at]} is \"{bad}\": expected ")
-}
-
-test "a file that isn't sound CSV, or isn't UTF-8, stops the run" with scenarios {
-  row = "Kew,2026-03-02T06:00Z,2026-03-02T12:00Z"
-  (contents, line) = each(
-    ("{reading_header.trim()},Amount\n{row},NA,0\n", 1),  // two columns for the amount
-    (reading_file(["{row},0,5"]), 2),  // a decimal comma, which mustn't be read as 0
-    (reading_file(["\"{row},0", "{row},0"]), 2),  // a quote that's never closed
-  )
-  ran = run_on_bad_file(contents)
-  expect (ran.exit_code, ran.stdout) == (1, "")
-  expect ran.stderr.starts_with("brier: bad.csv:{line}: ")
-  expect run_on_bad_file(concat([reading_header, [0xc5], "{row},0\n"]))
-    == stopped(2, "bad.csv: it isn't UTF-8 text")
-}
-
-test "a wrong command line or an unreadable file exits with 2" with scenarios {
-  expect run_on_example("forecasts.csv") == stopped(2, "--threshold is needed (see --help)")
-  expect run_on_example("-t 0 forecasts.csv")
-    == stopped(2, "--threshold must be at least 0.000001 (see --help)")
-  expect run_on_example("-t 1 forecasts.csv lost.csv")
-    == stopped(2, "lost.csv: no such file or folder")
-}
-
-test "the help and a refusal give the threshold's real limit, and no other" with scenarios {
-  expect run_on_example("--help").stdout.contains("readings' unit (at least 0.000001) (required)")
-  expect run_on_example("-t -1 forecasts.csv")
-    == stopped(2, "--threshold must be at least 0.000001 (see --help)")
-}
-
-type AnyNumber = Decimal(6)
-
-test "a threshold is used if it's above 0, and is otherwise told so" (given: AnyNumber)
-    with scenarios {
-  ran = run_on_example("-t {given} forecasts.csv readings.csv")
-  if given > 0 {
-    expect (ran.exit_code, ran.stderr) == (0, "")
-    shown = ran.stdout.trim_prefix("Rain is a total of ").cut(' ').0
-    expect AnyNumber.read(shown) == given
-  } else {
-    expect ran == stopped(2, "--threshold must be at least 0.000001 (see --help)")
-  }
 }
 
 test "a reader that goes away ends the tool with 141" with scenarios {
@@ -440,13 +362,6 @@ test "a code that's too large to be an amount is missing too" with scenarios {
   expect ran.stdout.contains("Excluded 1 (missing)")
 }
 
-test "a code has to be a number with at most six places, and the help has it" with scenarios {
-  code = each("none", "NA", "nan", "inf", "0.0000001", "-1e-7", "9999,-999")
-  expect run_on_example("--threshold 0.2 --missing {code} forecasts.csv readings.csv")
-    == stopped(2, "--missing has to be a number with at most 6 decimal places (see --help)")
-  expect run_on_example("--help").stdout.contains("--missing CODE")
-}
-
 test "every bin has a row, unless its lead time has nothing scored" with scenarios {
   forecasts = daily_forecasts(24, "0.1 0.2 0.5 0.7 0.9 0.02") + daily_forecasts(48, "- - - - - 0.4")
   readings = daily_readings("0 0 0.1 3.5 0.2 NA")
@@ -564,16 +479,6 @@ test "a bin's mean is rounded once, and a half upward" with scenarios {
     """)
 }
 
-test "wrong bins are a wrong option, and the help has the right ones" with scenarios {
-  wrong = each("0,0.5,0.5,1", "0,0.2,0.9", "0", "101", "-3", "2.5", "0,0.1234567,1")
-  expect run_on_example("--threshold 0.2 --bins {wrong} forecasts.csv readings.csv") == stopped(
-    2,
-    "--bins has to be a whole number from 1 to 100, or edges that rise from 0 to 1 with at "
-      + "most 6 decimal places, such as 0,0.05,0.3,1 (see --help)",
-  )
-  expect run_on_example("--help").stdout.contains("--bins N|EDGES")
-}
-
 test "thin bins are joined for each lead time, and excluded forecasts don't count" with scenarios {
   forecasts = daily_forecasts(24, "0.02 0.11 0.05 0.2 0.4 0.45 0.55 0.6 0.93 0.9")
     + daily_forecasts(48, "0.1 0.1 0.1 0.1 0.8 0.3 0.8 0.55 0.8 0.3")
@@ -619,15 +524,6 @@ test "a least count has no upper limit" with scenarios {
   ran = run_on_rows("-t 1 --bins 10 --min-count {count}", forecasts, readings)
   expect (ran.exit_code, ran.stderr) == (0, "")
   expect ran == run_on_rows("-t 1 --bins 1", forecasts, readings)
-}
-
-test "a least count has to be 1 or more, and needs bins, and the help has it" with scenarios {
-  wrong = each("0", "-1", "1.5", "few")
-  expect run_on_example("--threshold 0.2 --bins 2 --min-count {wrong} forecasts.csv readings.csv")
-    == stopped(2, "--min-count has to be a whole number of 1 or more (see --help)")
-  expect run_on_example("--threshold 0.2 --min-count 2 forecasts.csv readings.csv")
-    == stopped(2, "--min-count needs --bins (see --help)")
-  expect run_on_example("--help").stdout.contains("--min-count K")
 }
 
 test "a forecast that's listed three times counts once" with scenarios {
@@ -778,71 +674,6 @@ test "a bad row below a repeat is pointed out by its true line" with scenarios {
     == stopped(1, `forecasts.csv:4: probability is "1.5": expected a probability from 0 to 1`)
 }
 
-const stray_quote = "a stray quote may have swallowed rows: "
-  + "a quoted cell has a line break and enough commas for a whole row"
-
-test "ditto marks in the last column don't lose forecasts" with scenarios {
-  forecasts = """
-    station,issued,lead,window,probability,note
-    Kew,2026-03-01T06:00Z,24,12,0.2,a
-    Kew,2026-03-02T06:00Z,24,12,0.3,"
-    Kew,2026-03-03T06:00Z,24,12,0.4,b
-    Kew,2026-03-04T06:00Z,24,12,0.5,c
-    Kew,2026-03-05T06:00Z,24,12,0.6,"
-    Kew,2026-03-06T06:00Z,24,12,0.7,d
-    """
-  ran = run_on_files("--threshold 0.2 forecasts.csv readings.csv", [
-    ("forecasts.csv", forecasts),
-    ("readings.csv", example_readings),
-  ])
-  expect ran == stopped(1, "forecasts.csv:3: {stray_quote}")
-}
-
-test "ditto marks in the first column don't lose readings" with scenarios {
-  readings = """
-    observer,station,start,end,amount
-    Met,Kew,2026-03-02T06:00Z,2026-03-02T18:00Z,1
-    Met,Kew,2026-03-03T06:00Z,2026-03-03T18:00Z,0
-    ",Kew,2026-03-04T06:00Z,2026-03-04T18:00Z,1
-    ",Kew,2026-03-05T06:00Z,2026-03-05T18:00Z,0
-    """
-  ran = run_on_files("--threshold 0.2 forecasts.csv readings.csv", [
-    ("forecasts.csv", example_forecasts),
-    ("readings.csv", readings),
-  ])
-  expect ran == stopped(1, "readings.csv:4: {stray_quote}")
-}
-
-test "a quoted cell that can't hold a row is read" with scenarios {
-  forecasts = """
-    station,issued,lead,window,probability,note
-    Kew,2026-03-01T06:00Z,24,12,0.2,"dry, cold, calm,
-    clear, bright"
-    Kew,2026-03-02T06:00Z,24,12,0.8,"rain, hail, sleet, snow, fog, wind, thunder"
-    Kew,2026-03-03T06:00Z,24,12,0.8,"an 8"" gauge"
-    """
-  readings = [
-    "Kew,2026-03-02T06:00Z,2026-03-02T18:00Z,0",
-    "Kew,2026-03-03T06:00Z,2026-03-03T18:00Z,1.4",
-    "Kew,2026-03-04T06:00Z,2026-03-04T18:00Z,0",
-  ]
-  summary = """
-    Lead  Scored  Excluded   Brier  Reliability  Resolution  Uncertainty
-     24h       3         0  0.2400       0.0733      0.0556       0.2222
-    """
-  section = """
-    Lead 24h (windows of 12h)
-    Probability  Scored  Rained  Frequency
-           0.20       1       0     0.0000
-           0.80       2       1     0.5000
-    """
-  ran = run_on_files("--threshold 0.2 forecasts.csv readings.csv", [
-    ("forecasts.csv", forecasts),
-    ("readings.csv", reading_file(readings)),
-  ])
-  expect ran == reported(summary, section)
-}
-
 test "an amount that's nearly a code stops the run, and is shown rounded" with scenarios {
   (code, amounts, found) = each(
     (
@@ -878,21 +709,6 @@ test "an amount that equals a code is missing, however near another it is" with 
     """
   expect run_on_rows("-t 0.2 --missing 999.9 --missing 999.900024", forecasts, readings)
     == reported(summary, section)
-}
-
-test "an option that takes one value can't be given twice, in any spelling" with scenarios {
-  (options, name) = each(
-    ("-t 0.2 --threshold 5", "--threshold"),
-    ("-t 0.2 -t 5", "--threshold"),
-    ("-t junk -t 5", "--threshold"),
-    ("-t 5 -t junk", "--threshold"),
-    ("--threshold=5 readings.csv -t5", "--threshold"),
-    ("-t 1 --bins 2 --bins 2", "--bins"),
-    ("--bins=junk -t 1 --bins 0,0.5,1", "--bins"),
-    ("-t 1 --bins 2 --min-count 3 --min-count=3", "--min-count"),
-  )
-  expect run_on_example("{options} forecasts.csv readings.csv")
-    == stopped(2, "{name} was given twice (see --help)")
 }
 
 fn stopped_by_second_probability(later: Str, first: Str) -> CommandResult {

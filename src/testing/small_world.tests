@@ -68,3 +68,6 @@ pub fn bin_options(bins: EvenBins?) -> Text {
     some(EvenBins { count, min_count }) => "--bins {count} --min-count {min_count}"
   }
 }
+
+// A threshold or a code, which may be any number that an option can hold.
+pub type AnyNumber = Decimal(6)
