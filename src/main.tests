@@ -20,13 +20,11 @@ pub fn run_on_files(arguments: Str, files: [(Str, [u8])]) -> CommandResult {
   ran else panic("a scene runs to its end")
 }
 
-// The machine has the example's forecasts.csv and readings.csv, for the arguments to name.
-pub fn run_on_example(arguments: Str) -> CommandResult {
-  run_on_files(arguments, [
-    ("forecasts.csv", example_forecasts),
-    ("readings.csv", example_readings),
-  ])
+fn example_files() -> List<(Str, [u8])> {
+  [("forecasts.csv", example_forecasts), ("readings.csv", example_readings)]
 }
+
+pub fn run_on_example(arguments: Str) -> CommandResult { run_on_files(arguments, example_files()) }
 
 // Puts the rows in forecasts.csv and readings.csv, and names those after the options.
 pub fn run_on_rows(options: Str, forecasts: [Str], readings: [Str]) -> CommandResult {
@@ -49,8 +47,8 @@ fn printed(threshold: Str, paragraphs: [Str]) -> CommandResult {
 }
 
 // A run that printed a whole report, with no bins.
-pub fn reported(summary: Str, sections: Str) -> CommandResult {
-  printed("0.2", [summary, legend, sections])
+pub fn reported(summary: Str, sections: Str, threshold: Str = "0.2") -> CommandResult {
+  printed(threshold, [summary, legend, sections])
 }
 
 pub fn reported_with_bins(summary: Str, sections: Str) -> CommandResult {
@@ -78,11 +76,7 @@ test "the example, with its files in any order and its readings repeated" with s
 }
 
 test "a reader that goes away ends the tool with 141" with scenarios {
-  files: List<(Str, [u8])> = [
-    ("forecasts.csv", example_forecasts),
-    ("readings.csv", example_readings),
-  ]
-  scenarios.run(main, autostart: false, files: files, () => {
+  scenarios.run(main, autostart: false, files: example_files(), () => {
     process = start_command("-t 1 forecasts.csv readings.csv")
     process.close_output()
     expect process.wait_for_exit(1m) == 141

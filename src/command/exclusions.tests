@@ -221,3 +221,80 @@ test "only a dry window is contradicted, and only by rain that's wholly inside i
     """
   expect run_on_rows("-t 0.2", forecasts, readings) == reported(summary, section)
 }
+
+test "an overlap on another day changes none of a gauge's outcomes" with scenarios {
+  var forecasts = List<Text>(), readings = List<Text>()
+  for (station, lead) in [("Kew", 24), ("Ayr", 48)] {
+    for at, probability in ["0.8", "0.3", "0.5", "0.5", "0.5"] {
+      forecasts.push(forecast(station, 4 * at, 4 * at + 4, probability, lead))
+    }
+
+    readings += [
+      reading(station, 0, 2, "0.1"),
+      reading(station, 2, 4, "0.1"),
+      reading(station, 4, 6, "0.199999"),
+      reading(station, 6, 8, "0"),
+      reading(station, 8, 9, "5"),
+      reading(station, 10, 12, "0"),
+      reading(station, 12, 13, "0"),
+      reading(station, 13, 15, "NA"),
+      reading(station, 15, 16, "0"),
+      reading(station, 16, 18, "0"),
+      reading(station, 18, 21, "0"),
+    ]
+  }
+
+  readings += [reading("Ayr", 72, 96, "3"), reading("Ayr", 78, 84, "1")]
+  summary = """
+    Lead  Scored  Excluded   Brier  Reliability  Resolution  Uncertainty
+     24h       2         3  0.0650       0.0650      0.2500       0.2500
+     48h       2         3  0.0650       0.0650      0.2500       0.2500
+    """
+  sections = """
+    Lead 24h (windows of 4h)
+    Probability  Scored  Rained  Frequency
+           0.30       1       0     0.0000
+           0.80       1       1     1.0000
+    Excluded 1 (gap): no reading is listed for some or all of the window
+    Excluded 1 (missing): a reading in the window is marked as missing
+    Excluded 1 (overhang): the readings span the window, but no run of them fits it exactly
+
+    Lead 48h (windows of 4h)
+    Probability  Scored  Rained  Frequency
+           0.30       1       0     0.0000
+           0.80       1       1     1.0000
+    Excluded 1 (gap): no reading is listed for some or all of the window
+    Excluded 1 (missing): a reading in the window is marked as missing
+    Excluded 1 (overhang): the readings span the window, but no run of them fits it exactly
+    """
+  expect run_on_rows("-t 0.2", forecasts, readings) == reported(summary, sections)
+}
+
+test "a day is 24 hours, so one across a clock change is written 23h or 25h" with scenarios {
+  forecasts = [
+    "Kew,2026-03-27T09:00Z,1d,23h,0.7",
+    "Kew,2026-03-26T09:00Z,2d,1d,0.6",
+    "Kew,2026-10-23T09:00+01:00,1d,25h,0.2",
+  ]
+  readings = [
+    "Kew,2026-03-28T09:00Z,2026-03-29T09:00+01:00,2.5",
+    "Kew,2026-03-29T09:00+01:00,2026-03-30T09:00+01:00,0",
+    "Kew,2026-10-24T09:00+01:00,2026-10-25T09:00Z,0",
+  ]
+  summary = """
+    Lead  Scored  Excluded   Brier  Reliability  Resolution  Uncertainty
+     24h       2         0  0.0650       0.0650      0.2500       0.2500
+     48h       0         1       -            -           -            -
+    """
+  sections = """
+    Lead 24h (windows of 23h, 25h)
+    Probability  Scored  Rained  Frequency
+           0.20       1       0     0.0000
+           0.70       1       1     1.0000
+
+    Lead 48h (windows of 24h)
+    Nothing could be scored.
+    Excluded 1 (overhang): the readings span the window, but no run of them fits it exactly
+    """
+  expect run_on_rows("-t 1", forecasts, readings) == reported(summary, sections, threshold: "1")
+}

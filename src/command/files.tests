@@ -1,9 +1,11 @@
 // Files that are refused, and odd ones that are read.
 import server/scenarios { CommandResult }
 import ../main {
-  example_forecasts, example_readings, reported, run_on_example, run_on_files, stopped,
+  example_forecasts, example_readings, reported, run_on_example, run_on_files, run_on_rows, stopped,
 }
-import ../testing/samples { reading, reading_file, reading_header }
+import ../testing/samples {
+  daily_forecasts, daily_readings, forecast_file, reading, reading_file, reading_header,
+}
 
 // Gives the command a file named bad.csv, ahead of the example's.
 fn run_on_bad_file(contents: [u8]) -> CommandResult {
@@ -119,4 +121,50 @@ test "a quoted cell that can't hold a row is read" with scenarios {
     ("readings.csv", reading_file(readings)),
   ])
   expect ran == reported(summary, section)
+}
+
+test "a spreadsheet's export is scored, whatever its spelling and its line endings" with scenarios {
+  forecasts = "\u{feff}Probability, Station ,Issued,Lead,Window\r\n"
+    + "0.125,\"Kew, London\",2026-03-02T04:30Z,90m,0.5\r\n\r\n"
+    + "9e-1,\"Kew, London\",2026-03-02T10:30+05:30,1.5,30m\r\n"
+  readings = "STATION,flag,start,end,amount,flag\r\n"
+    + "\"Kew, London\",A,2026-03-02T06:00Z,2026-03-02T06:30Z, 0.009 ,B\r\n"
+    + "\"Kew, London\",,2026-03-02T06:30Z,2026-03-02T07:00Z,0.009999999776482582,"
+  summary = """
+    Lead  Scored  Excluded   Brier  Reliability  Resolution  Uncertainty
+     90m       2         0  0.0128       0.0128      0.2500       0.2500
+    """
+  section = """
+    Lead 90m (windows of 30m)
+    Probability  Scored  Rained  Frequency
+          0.125       1       0     0.0000
+          0.900       1       1     1.0000
+    """
+  ran = run_on_files("--threshold 0.01 forecasts.csv readings.csv", [
+    ("forecasts.csv", forecasts),
+    ("readings.csv", readings),
+  ])
+  expect ran == reported(summary, section, threshold: "0.01")
+}
+
+test "a time with no offset stops the run" with scenarios {
+  forecasts = ["Kew,2026-03-01T06:00Z,24,12,0.4", "Kew,2026-03-02T06:00,24,12,0.4"]
+  expect run_on_rows("-t 0.2", forecasts, daily_readings("0 1")) == stopped(
+    1,
+    `forecasts.csv:3: issued is "2026-03-02T06:00": expected a time with its offset, `
+      + "such as 2026-03-01T06:00Z or 2026-03-01T07:00+01:00",
+  )
+}
+
+test "a second column for the amount stops the run, whatever its case" with scenarios {
+  ran = run_on_files("-t 0.2 forecasts.csv readings.csv", [
+    ("forecasts.csv", forecast_file(daily_forecasts(24, "0.4"))),
+    ("readings.csv", "{reading_header.trim()},Amount\n{reading("Kew", 6, 18, "0")},5\n"),
+  ])
+  expect ran == stopped(1, "readings.csv:1: two columns are named amount")
+}
+
+test "a file that isn't there stops the run, though the others could be scored" with scenarios {
+  expect run_on_example("-t 0.2 forecasts.csv readings.csv lost.csv")
+    == stopped(2, "lost.csv: no such file or folder")
 }

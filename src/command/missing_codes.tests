@@ -150,3 +150,30 @@ test "named codes give just the report that NA would" (
   // A code that's drawn is seldom near an amount, as this one is.
   expect_as_na(drawn, readings, first, 2.000002)
 }
+
+test "huge codes match in any spelling, and leave other amounts measured" with scenarios {
+  forecasts = daily_forecasts(24, "0.4 0.4 0.7")
+  readings = daily_readings("9.96921E+36 100000000000000000000.0 9999")
+  summary = """
+    Lead  Scored  Excluded   Brier  Reliability  Resolution  Uncertainty
+     24h       1         2  0.0900       0.0900      0.0000       0.0000
+    """
+  section = """
+    Lead 24h (windows of 12h)
+    Probability  Scored  Rained  Frequency
+           0.70       1       1     1.0000
+    Excluded 2 (missing): a reading in the window is marked as missing
+    """
+  expect run_on_rows("-t 0.2 --missing 9.96921e36 --missing 1e20", forecasts, readings)
+    == reported(summary, section)
+}
+
+test "an amount can be too near a code that's just too large to be one" with scenarios {
+  forecasts = daily_forecasts(24, "0.4 0.4")
+  readings = daily_readings("9223372036855 9223372036854")
+  expect run_on_rows("-t 0.2 --missing 9223372036855", forecasts, readings) == stopped(
+    1,
+    `readings.csv:3: amount is "9223372036854": 9223372036854.000000 is within one part in a million `
+      + "of the code 9223372036855. If it's a code too, name it with --missing",
+  )
+}
