@@ -1,7 +1,8 @@
 // Collects forecasts and readings from CSV files, and tells the two kinds apart by their headers.
 import csv
 import time
-import ./cells { Code }
+import ./cells
+import ./codes { Code }
 import ./gauge { Reading }
 import ./periods { Period }
 import ./scores { Probability }
@@ -249,20 +250,11 @@ fn Archive.add_reading(edit self, row: Row, codes: [Code]) {
   @readings.get_or_insert(station, []).push(Reading { period: Period { start, end }, amount })
 }
 
-fn read_cell<T: Owned>(
-  row: Row,
-  column: Str,
-  parse: fn(Str) -> T fails cells.Problem | cells.NearCode,
-) -> T {
+fn read_cell<T: Owned>(row: Row, column: Str, parse: fn(Str) -> T fails cells.Problem) -> T {
   at = row.names.find(column) else panic("the header has every column that's read")
   cell = row.cells[at]
-  parse(cell.trim()) catch failure {
-    reason: Text = match failure {
-      cells.Problem(problem) => problem.message
-      cells.NearCode(near) => near.message()
-    }
-
-    fail bad_row(row, "{column} is \"{cell}\": {reason}")
+  parse(cell.trim()) catch problem {
+    fail bad_row(row, "{column} is \"{cell}\": {problem.message()}")
   }
 }
 

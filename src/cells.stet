@@ -2,16 +2,30 @@
 import decimal { Unbounded }
 import time
 import zone
+import ./codes { Code, Number, look_up }
 import ./gauge { Amount }
 import ./scores { Probability }
 
-pub table Problem | message: Str {
-  station         | "expected a station's name"
-  time            | "expected a time with its offset, such as 2026-03-01T06:00Z or 2026-03-01T07:00+01:00"
-  lead            | "expected 0 hours or more, such as 24, 90m or 2d"
-  window          | "expected more than 0 hours, such as 6, 90m or 1d"
-  probability     | "expected a probability from 0 to 1"
-  amount          | "expected an amount of 0 or more, or an empty cell or NA if it's missing"
+pub type Problem =
+  | station
+  | time
+  | lead
+  | window
+  | probability
+  | amount
+  | near_code(rounded: Number, code: Code)
+
+pub fn Problem.message(self) -> Text {
+  match self {
+    :station => "expected a station's name"
+    :time => "expected a time with its offset, such as 2026-03-01T06:00Z or 2026-03-01T07:00+01:00"
+    :lead => "expected 0 hours or more, such as 24, 90m or 2d"
+    :window => "expected more than 0 hours, such as 6, 90m or 1d"
+    :probability => "expected a probability from 0 to 1"
+    :amount => "expected an amount of 0 or more, or an empty cell or NA if it's missing"
+    :near_code(rounded, code) => "{rounded} is within one part in a million of the code {code}. "
+      + "If it's a code too, name it with --missing"
+  }
 }
 
 pub fn station(cell: Str) -> Text {
@@ -40,8 +54,6 @@ pub fn window_length(cell: Str) -> Duration {
   if duration(cell) is some(length) and length > 0s { length } else { fail Problem.window }
 }
 
-type Number = Decimal(6)
-
 spec fn is_number(cell: Str) -> Bool {
   Number.read(cell) is not none or cell.to_float() is not none
 }
@@ -67,73 +79,12 @@ fn is_marked_missing(cell: Str) -> Bool {
   cell.is_empty() or cell.equals_no_case_ascii("NA") or cell.equals_no_case_ascii("NaN")
 }
 
-// A number that the user's files have in place of a missing amount, such as 9999 or -999.
-// One such as 1e20 is too large to be an amount, but is a code all the same.
-pub type Code = usual(Number) | huge(Unbounded, units: WideUnits?)
-
-pub Code is Shown {
-  fn text(self) -> Text {
-    match self {
-      :usual(value) => "{value}"
-      :huge(value, _) => "{value}"
-    }
-  }
-}
-
-pub Code is FromText {
-  misfit = "has to be a number with at most 6 decimal places"
-
-  fn read(text: Str) -> Code? {
-    value = try Unbounded.read(text)
-    if value.to<Number>() is some(usual) { return :usual(usual) }
-    (_, places) = value.size()
-    if places <= Number.places { :huge(value, wide_units(text)) } else { none }
-  }
-}
-
-// A count of a Number's units, which may be a little too large for one. Any more is far from them
-// all.
-type WideUnits = i128 where -10_000_000_000_000_000_000 < it < 10_000_000_000_000_000_000
-
-// Reads a number with at most six places. Returns none if it doesn't fit.
-fn wide_units(text: Str) -> WideUnits? {
-  written = try decimal.split(text)
-  (digits, exponent) = written.significant()
-  zeros = exponent + Number.places
-  if digits.size + zeros > 19 { return none }
-  units = i128(digits.to_u64() else panic("any 19 digits fit")) * 10.pow(zeros)
-  if written.is_negative { -units } else { units }
-}
-
-// Says whether the value differs from the code by at most one part in a million of the code.
-fn Code.is_near(self, value: Number) -> Bool {
-  claim if self is :usual(code) and value >= 0 {
-    result == (999_999 * code.units <= 1_000_000 * value.units <= 1_000_001 * code.units)
-  }
-
-  units = match self {
-    :usual(code) => i128(code.units)
-    :huge(_, wide) => wide else return false
-  }
-
-  (units - value.units).abs() * 1_000_000 <= units.abs()
-}
-
-// An amount that's nearly a code, as 999.9 is once it has been through a 32-bit float. To call it
-// either missing or measured would be a guess.
-pub data NearCode { rounded: Number, code: Code }
-
-pub fn NearCode.message(self) -> Text {
-  "{@rounded} is within one part in a million of the code {@code}. "
-    + "If it's a code too, name it with --missing"
-}
-
 // Says that the cell's value, once it's rounded, is one of the codes.
 spec fn is_coded(cell: Str, codes: [Code]) -> Bool {
   any code in codes {
     match code {
       :usual(value) => number(cell) == value
-      :huge(value, _) => Unbounded.read(cell) == value
+      :huge(value) => Unbounded.read(cell) == value
     }
   }
 }
@@ -152,12 +103,8 @@ pub fn amount(cell: Str, codes: [Code]) -> Amount? {
     }
   }
 
-  // A code is never taken for a measurement, and so for rain.
-  claim if succeeds and result is some(measured) {
-    not codes.has(:usual(Number.units(measured.units)))
-  }
-
-  // Nor is an amount that's within one part in a million of a code.
+  // No code is taken for a measurement, and so for rain. Nor is an amount within one part in a
+  // million of one.
   claim if succeeds and result is some(measured) {
     every code in codes {
       if code is :usual(value) {
@@ -170,12 +117,17 @@ pub fn amount(cell: Str, codes: [Code]) -> Amount? {
   claim if succeeds and result is not none { is_number(cell) }
 
   if is_marked_missing(cell) { return none }
-  if codes.any(code => code is :huge(huge, _) and Unbounded.read(cell) == huge) { return none }
-  value = number(cell) else fail Problem.amount
-  if codes.has(:usual(value)) { return none }
+  value = match look_up(cell, codes, number) {
+    :coded => return none
+    :uncoded(rounded) => rounded else fail Problem.amount
+  }
+
   if value < 0 { fail Problem.amount }
+
+  // 999.9 is only nearly itself once it has been through a 32-bit float. To call such an amount
+  // either missing or measured would be a guess.
   for code in codes {
-    if code.is_near(value) { fail NearCode { rounded: value, code } }
+    if code.is_near(value) { fail Problem.near_code(value, code) }
   }
 
   Amount.units(value.units)

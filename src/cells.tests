@@ -58,7 +58,7 @@ test "a named code matches by value, once the amount is rounded" {
   codes = named([each("9999", "9.999e3", "9999.0000000", "9999e0000"), "-999", "9999"])
   expect amount(each("9999", "9999.0", "9.999e3", "+09999", "9998.9999996"), codes) is none
   expect amount(each("-999", "-999.00", "-999.0000004", "", "NA", "NaN"), codes) is none
-  expect amount("9998.999999", codes) fails NearCode { .. }
+  expect amount("9998.999999", codes) fails :near_code(_, _)
   expect amount("9998.99", codes) == 9998.99
   expect amount("999", codes) == 999
   expect amount(each("-9999", "-999.000001", "T", "9999mm"), codes) fails :amount

@@ -4,7 +4,7 @@ import io
 import system
 import ./archive { Archive, BadInput, rows_below_header }
 import ./bins { Binning, Edges, MinCount }
-import ./cells { Code }
+import ./codes { Code }
 import ./gauge { Amount, Rainfall }
 import ./report
 import ./verify
