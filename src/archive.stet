@@ -7,28 +7,27 @@ import ./gauge { Reading }
 import ./periods { Period }
 import ./scores { Probability }
 
-// What a forecast is about, and how far ahead. These also fix its time of issue.
-pub data Target { station: Text, lead: Duration, window: Period }
+// What tells one forecast from another. These also fix its time of issue.
+pub data ForecastKey { station: Text, lead: Duration, window: Period }
 
-// What one row of a forecast file says.
-pub data Listing { target: Target, probability: Probability }
+pub data Forecast { key: ForecastKey, probability: Probability }
 
 // A forecast's probability, with the file and line that first listed it.
-pub data Stated { probability: Probability, file: Frozen<Text>, line: Int }
+pub data FirstListing { probability: Probability, file: Frozen<Text>, line: Int }
 
 pub type Archive {
-  pub readonly forecasts: Map<Target, Stated> = Map(),
-  pub readonly readings: Map<Text, List<Reading>> = Map(),           // by station
-  pub readonly listings: ProofOnly<List<Listing>> = proof_only([]),  // with all their repeats
+  pub readonly forecasts: Map<ForecastKey, FirstListing> = Map(),
+  pub readonly readings: Map<Text, List<Reading>> = Map(),            // by station
+  pub readonly listings: ProofOnly<List<Forecast>> = proof_only([]),  // one for each row
 }
   claim every _, readings in @readings { not readings.is_empty() }
 
   // The forecasts are just those that were listed, and no row's probability is overruled.
   claim every listing in @listings {
-    @forecasts.get(listing.target)?.probability == listing.probability
+    @forecasts.get(listing.key)?.probability == listing.probability
   }
-  claim every target, stated in @forecasts {
-    @listings.has(Listing { target, probability: stated.probability })
+  claim every key, first in @forecasts {
+    @listings.has(Forecast { key, probability: first.probability })
   }
 
 pub spec fn Archive.readings_at(self, station: Str) -> [Reading] {
@@ -95,7 +94,7 @@ fn Archive.add_rows(edit self, file: Frozen<Text>, text: Str, codes: [Code]) {
   var reader = csv.reader(text, ',')
   _ = reader.next()
   names = reader.row.map(name => name.trim().lower_ascii())
-  check_quotes(Row { line: reader.line, names, cells: reader.row })
+  check_quotes(CsvRow { line: reader.line, names, cells: reader.row })
   kind = kind_of_file(names, reader.line)
   spec rows = csv.table_of(csv.without_bom(text, true), ',')
   spec var done = 1
@@ -105,7 +104,7 @@ fn Archive.add_rows(edit self, file: Frozen<Text>, text: Str, codes: [Code]) {
     invariant 0 < done <= rows.size and csv.table_of(reader.remaining(), ',') == rows[done..]
     invariant every each in rows[..done] { holds_no_row(each, names.size) }
 
-    row = Row { line: reader.line, names, cells: reader.row }
+    row = CsvRow { line: reader.line, names, cells: reader.row }
     check_quotes(row)
     prove rows[done] == row.cells.map(cell => cell.bytes)
     spec done += 1
@@ -141,11 +140,11 @@ fn kind_of_file(names: [Text], line: Int) -> Kind {
 }
 
 // A row of a file, with the names in its header.
-data Row { line: Int, names: [Text], cells: [Text] }
+data CsvRow { line: Int, names: [Text], cells: [Text] }
 
 // Two stray quotes, such as ditto marks, are valid CSV, and make one cell of all that's between
 // them.
-fn check_quotes(row: Row) {
+fn check_quotes(row: CsvRow) {
   claim succeeds == holds_no_row(row.cells.map(cell => cell.bytes), row.names.size)
 
   separators = row.names.size - 1
@@ -158,7 +157,7 @@ fn check_quotes(row: Row) {
   }
 }
 
-spec fn cell_in(row: Row, column: Str) -> Str {
+spec fn cell_in(row: CsvRow, column: Str) -> Str {
   if row.names.find(column) is some(at) and row.cells.get(at) is some(cell) {
     cell.trim()
   } else {
@@ -166,7 +165,7 @@ spec fn cell_in(row: Row, column: Str) -> Str {
   }
 }
 
-fn Archive.add_forecast(edit self, file: Frozen<Text>, row: Row) {
+fn Archive.add_forecast(edit self, file: Frozen<Text>, row: CsvRow) {
   claim if succeeds { @row_count() == (old self).row_count() + 1 }
   claim identical(@readings, old @readings)
 
@@ -174,12 +173,12 @@ fn Archive.add_forecast(edit self, file: Frozen<Text>, row: Row) {
   claim if succeeds {
     @listings.last() is some(added)
       and @listings == old @listings + [added]
-      and added.target.station == cell_in(row, "station")
-      and added.target.lead == cells.lead(cell_in(row, "lead"))
-      and added.target.window.start.micros()
-        == cells.moment(cell_in(row, "issued")).micros() + added.target.lead.micros()
-      and added.target.window.end.micros()
-        == added.target.window.start.micros() + cells.window_length(cell_in(row, "window")).micros()
+      and added.key.station == cell_in(row, "station")
+      and added.key.lead == cells.lead(cell_in(row, "lead"))
+      and added.key.window.start.micros()
+        == cells.moment(cell_in(row, "issued")).micros() + added.key.lead.micros()
+      and added.key.window.end.micros()
+        == added.key.window.start.micros() + cells.window_length(cell_in(row, "window")).micros()
       and added.probability == cells.probability(cell_in(row, "probability"))
   }
 
@@ -191,8 +190,8 @@ fn Archive.add_forecast(edit self, file: Frozen<Text>, row: Row) {
       @forecasts.entry_list()
         == (old @forecasts).entry_list() + [
           MapEntry {
-            key: added.target,
-            value: Stated { probability: added.probability, file, line: row.line },
+            key: added.key,
+            value: FirstListing { probability: added.probability, file, line: row.line },
           },
         ]
     }
@@ -209,10 +208,10 @@ fn Archive.add_forecast(edit self, file: Frozen<Text>, row: Row) {
   end = start + length
   if end.ms() > time.max_millis { fail bad_row(row, "the window ends after the year 9999") }
 
-  target = Target { station, lead, window: Period { start, end } }
+  key = ForecastKey { station, lead, window: Period { start, end } }
 
   // A repeat is harmless, but to choose between two probabilities would be a guess.
-  first = @forecasts.get_or_insert(target, Stated { probability, file, line: row.line })
+  first = @forecasts.get_or_insert(key, FirstListing { probability, file, line: row.line })
   if first.probability != probability {
     fail bad_row(
       row,
@@ -221,10 +220,10 @@ fn Archive.add_forecast(edit self, file: Frozen<Text>, row: Row) {
     )
   }
 
-  @listings = proof_only(@listings + [Listing { target, probability }])
+  @listings = proof_only(@listings + [Forecast { key, probability }])
 }
 
-fn Archive.add_reading(edit self, row: Row, codes: [Code]) {
+fn Archive.add_reading(edit self, row: CsvRow, codes: [Code]) {
   claim if succeeds { @row_count() == (old self).row_count() + 1 }
   claim identical(@forecasts, old @forecasts) and @listings == old @listings
 
@@ -250,7 +249,7 @@ fn Archive.add_reading(edit self, row: Row, codes: [Code]) {
   @readings.get_or_insert(station, []).push(Reading { period: Period { start, end }, amount })
 }
 
-fn read_cell<T: Owned>(row: Row, column: Str, parse: fn(Str) -> T fails cells.Problem) -> T {
+fn read_cell<T: Owned>(row: CsvRow, column: Str, parse: fn(Str) -> T fails cells.Problem) -> T {
   at = row.names.find(column) else panic("the header has every column that's read")
   cell = row.cells[at]
   parse(cell.trim()) catch problem {
@@ -258,4 +257,4 @@ fn read_cell<T: Owned>(row: Row, column: Str, parse: fn(Str) -> T fails cells.Pr
   }
 }
 
-fn bad_row(row: Row, message: Str) -> BadInput { BadInput { line: row.line, message } }
+fn bad_row(row: CsvRow, message: Str) -> BadInput { BadInput { line: row.line, message } }

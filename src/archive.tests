@@ -11,14 +11,14 @@ fn refusal(files: [Text]) -> Text {
   "accepted"
 }
 
-fn Archive.probabilities(self) -> Map<Target, Probability> {
-  Map.of_pairs(@forecasts.map((target, stated) => (target, stated.probability)))
+fn Archive.probabilities(self) -> Map<ForecastKey, Probability> {
+  Map.of_pairs(@forecasts.map((key, first) => (key, first.probability)))
 }
 
 test "a window starts its lead time after issue" {
   archive = load(["{forecast_header}Kew,1970-01-01T06:00Z,24,12,0.3\n"])
-  target = Target { station: "Kew", lead: 24h, window: hours(30, 42) }
-  expect archive.probabilities() == Map.of_pairs([(target, Probability.units(300_000))])
+  key = ForecastKey { station: "Kew", lead: 24h, window: hours(30, 42) }
+  expect archive.probabilities() == Map.of_pairs([(key, Probability.units(300_000))])
 }
 
 test "readings are gathered by station from every file" {

@@ -30,7 +30,7 @@ test "a bin includes its lower edge, and the last includes 1" {
   bins = fill(edges("0,0.3,0.5,0.9,1"), rows)
   expect bins.map(bin => (bin.from, bin.to, bin.group.forecasts, bin.group.wet))
     == [(0, 0.3, 3, 1), (0.3, 0.5, 4, 2), (0.5, 0.9, 0, 0), (0.9, 1, 24, 19)]
-  expect bins.map(bin => bin.group.stated) == [599_998, 1_200_000, 0, 23_200_000]
+  expect bins.map(bin => bin.group.probability_sum) == [599_998, 1_200_000, 0, 23_200_000]
 }
 
 // Puts these numbers of forecasts in four even bins, and returns each joined bin's end and count.

@@ -5,8 +5,8 @@ import ./testing/gauge_model { Rain }
 import ./testing/report_model
 import ./testing/samples { forecast_file, reading_file }
 import ./testing/small_world {
-  EvenBins, Forecast, Forecasts, Observation, Observations, bin_options, forecast_csv, in_agreement,
-  reading_csv, without_repeats,
+  EvenBins, ModelForecast, ModelForecasts, Observation, Observations, bin_options, forecast_csv,
+  in_agreement, reading_csv, without_repeats,
 }
 
 pub const example_forecasts: Str = embed "../example/forecasts.csv"
@@ -59,7 +59,7 @@ pub fn stopped(exit_code: u8, message: Str) -> CommandResult {
   CommandResult { exit_code, stderr: "brier: {message}\n" }
 }
 
-fn expect_as_model(forecasts: [Forecast], readings: [Observation], bins: EvenBins?) {
+fn expect_as_model(forecasts: [ModelForecast], readings: [Observation], bins: EvenBins?) {
   half = readings.size / 2
   ran = run_on_files("-t 2 {bin_options(bins)} early.csv forecasts.csv late.csv", [
     ("early.csv", reading_csv(readings[..half])),
@@ -83,13 +83,13 @@ test "a reader that goes away ends the tool with 141" with scenarios {
   })
 }
 
-test "what main prints matches a plain model" (drawn: Forecasts, readings: Observations)
+test "what main prints matches a plain model" (drawn: ModelForecasts, readings: Observations)
     with scenarios {
   expect_as_model(in_agreement(drawn), readings, none)
 }
 
 test "what main prints with bins matches a plain model" (
-  drawn: Forecasts,
+  drawn: ModelForecasts,
   rain: [Rain; 3],
   others: Observations,
   bins: EvenBins,

@@ -85,10 +85,10 @@ fn frequency(wet: Int, forecasts: Int) -> Frequency {
 fn mean_probability(group: Group) -> Frequency {
   require group.forecasts >= 1
   claim -50 * group.forecasts
-    < 100 * result.units * group.forecasts - group.stated
+    < 100 * result.units * group.forecasts - group.probability_sum
     <= 50 * group.forecasts
 
-  Frequency.from_ratio(group.stated, group.forecasts * 1_000_000, :half_up)
+  Frequency.from_ratio(group.probability_sum, group.forecasts * 1_000_000, :half_up)
     else panic("a probability is from 0 to 1")
 }
 

@@ -85,15 +85,15 @@ const trillionths_per_score_unit = 100_000_000
 pub data Group {
   forecasts: Int = 0,
   wet: Int = 0,
-  stated: Int = 0,          // the sum of the probabilities
+  probability_sum: Int = 0,
   squared_error: i128 = 0,  // the sum of the squared gaps between probability and outcome
-} where 0 <= wet <= forecasts, stated >= 0
+} where 0 <= wet <= forecasts, probability_sum >= 0
 
 // Says that the group has just these rows' forecasts.
 pub spec fn is_group_of(group: Group, rows: [Row]) -> Bool {
   group.forecasts == rows.sum(row => row.forecasts)
     and group.wet == rows.sum(row => row.wet)
-    and group.stated == rows.sum(row => row.forecasts * row.probability.units)
+    and group.probability_sum == rows.sum(row => row.forecasts * row.probability.units)
     and group.squared_error == rows.sum(row_gaps)
 }
 
@@ -104,7 +104,7 @@ pub fn Row.group(self) -> Group {
   Group {
     forecasts: @forecasts,
     wet: @wet,
-    stated: @forecasts * @probability.units,
+    probability_sum: @forecasts * @probability.units,
     squared_error: @wet * (certain - stated) * (certain - stated)
       + (@forecasts - @wet) * stated * stated,
   }
@@ -128,7 +128,7 @@ pub fn Group.plus(self, other: Group) -> Group {
   Group {
     forecasts: @forecasts + other.forecasts,
     wet: @wet + other.wet,
-    stated: @stated + other.stated,
+    probability_sum: @probability_sum + other.probability_sum,
     squared_error: @squared_error + other.squared_error,
   }
 }
@@ -143,7 +143,7 @@ fn squares_of_mean(total: i128, count: Int) -> i128 {
 
 // The squared gap between the mean probability and how often it rained, once for each forecast.
 fn Group.miscalibration(self) -> i128 {
-  squares_of_mean(@stated - i128(@wet) * certain, @forecasts)
+  squares_of_mean(@probability_sum - i128(@wet) * certain, @forecasts)
 }
 
 // Rounds the mean of some trillionths to the nearest Score, and a half upward.
@@ -177,7 +177,7 @@ pub spec fn adds_up(scores: Scores) -> Bool {
 // n (m - f)²
 pub spec fn reliability_term(group: Group) -> Int {
   if group.forecasts < 1 { return 0 }
-  gap = group.stated - group.wet * 1_000_000  // n (m - f)
+  gap = group.probability_sum - group.wet * 1_000_000  // n (m - f)
   gap * gap / group.forecasts
 }
 
@@ -193,13 +193,15 @@ pub spec fn resolution_term(group: Group, all_forecasts: Int, all_wet: Int) -> I
 pub spec fn within_term(group: Group) -> Int {
   spread = group.wet * 1_000_000_000_000 - group.squared_error
   if group.forecasts < 1 { return spread }
-  spread + (group.stated * (group.stated - 2 * group.wet * 1_000_000)).floor_div(group.forecasts)
+  spread + (group.probability_sum * (group.probability_sum - 2 * group.wet * 1_000_000)).floor_div(
+    group.forecasts
+  )
 }
 
 // n² (2 (p - m)(o - f) - (p - m)²), added up over a row of the group.
 pub spec fn row_within(row: Row, group: Group) -> Int {
-  above_mean = group.forecasts * row.probability.units - group.stated  // n (p - m)
-  if_wet = (group.forecasts - group.wet) * 1_000_000                   // n (o - f)
+  above_mean = group.forecasts * row.probability.units - group.probability_sum  // n (p - m)
+  if_wet = (group.forecasts - group.wet) * 1_000_000                            // n (o - f)
   if_dry = -group.wet * 1_000_000
   row.wet * (2 * above_mean * if_wet - above_mean * above_mean)
     + (row.forecasts - row.wet) * (2 * above_mean * if_dry - above_mean * above_mean)
@@ -214,7 +216,7 @@ pub proof fn within_term_is_a_sum(group: Group, rows: [Row]) {
 
   within_expands(rows, group)
   n = group.forecasts
-  cross = group.stated * (group.stated - 2 * group.wet * 1_000_000)
+  cross = group.probability_sum * (group.probability_sum - 2 * group.wet * 1_000_000)
   prove rows.sum(row => row_within(row, group)) - square * within_term(group)
     == n * cross.floor_mod(n)
 }
@@ -256,7 +258,7 @@ pub spec fn has_both_shares(scores: Scores, groups: [Group]) -> Bool {
 pub spec fn has_nothing_within(group: Group) -> Bool {
   group.forecasts >= 1
     and group.forecasts * (group.squared_error - group.wet * 1_000_000_000_000)
-      == group.stated * (group.stated - 2 * group.wet * 1_000_000)
+      == group.probability_sum * (group.probability_sum - 2 * group.wet * 1_000_000)
 }
 
 // Says that the Brier score and uncertainty come from the totals alone, however they're grouped.

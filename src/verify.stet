@@ -1,7 +1,7 @@
 // Pairs each forecast with what its station's gauge saw, and scores the pairs by lead time.
 part proofs/verify
 
-import ./archive { Archive, Stated, Target }
+import ./archive { Archive, FirstListing, ForecastKey }
 import ./bins { Bin, Binning }
 import ./gauge { Amount, Exclusion, Gauge, Outcome }
 import ./periods { Period }
@@ -17,7 +17,7 @@ pub data Case {
 
 // A forecast, with what all the readings of its own station say of its window.
 pub spec fn case_of(
-  forecast: MapEntry<Target, Stated>,
+  forecast: MapEntry<ForecastKey, FirstListing>,
   archive: Archive,
   threshold: Amount,
 ) -> Case {
@@ -51,22 +51,22 @@ pub proof fn repeats_are_ignored(once: Archive, again: Archive, threshold: Amoun
   require have_same_rows(once, again)
   claim is_permutation(cases_of(once, threshold), cases_of(again, threshold))
 
-  same_targets_are_a_permutation(once.forecasts, again.forecasts)
-  prove every target in again.forecasts.keys() {
-    case_for(target, once, threshold) == case_for(target, again, threshold)
+  same_keys_are_a_permutation(once.forecasts, again.forecasts)
+  prove every key in again.forecasts.keys() {
+    case_for(key, once, threshold) == case_for(key, again, threshold)
   } by {
     gauge.order_is_ignored(
-      once.readings_at(target.station),
-      again.readings_at(target.station),
-      target.window,
+      once.readings_at(key.station),
+      again.readings_at(key.station),
+      key.window,
       threshold,
     )
   }
 
   prove cases_of(once, threshold)
-    == once.forecasts.keys().map(target => case_for(target, once, threshold))
+    == once.forecasts.keys().map(key => case_for(key, once, threshold))
   prove cases_of(again, threshold)
-    == again.forecasts.keys().map(target => case_for(target, once, threshold))
+    == again.forecasts.keys().map(key => case_for(key, once, threshold))
 }
 
 fn gauges_by_station(archive: Archive) -> Map<Text, Gauge> {
@@ -81,25 +81,25 @@ fn gauges_by_station(archive: Archive) -> Map<Text, Gauge> {
 // What each station's gauge says of each window that was forecast there. Many lead times share a
 // window, which may hold thousands of readings, so each is added up just once.
 fn outcomes_by_window(archive: Archive, threshold: Amount) -> Map<(Str, Period), Outcome> {
-  claim every target, _ in archive.forecasts { result.has((target.station[..], target.window)) }
-  claim every key, outcome in result {
-    outcome == gauge.outcome_of(archive.readings_at(key.0), key.1, threshold)
+  claim every key, _ in archive.forecasts { result.has((key.station[..], key.window)) }
+  claim every place, outcome in result {
+    outcome == gauge.outcome_of(archive.readings_at(place.0), place.1, threshold)
   }
 
   gauges = gauges_by_station(archive)
   var outcomes = Map<(Str, Period), Outcome>()
-  for target, _ in archive.forecasts {
-    key = (target.station[..], target.window)
-    if outcomes.has(key) { continue }
-    outcomes[key] = match gauges.get(target.station) {
+  for key, _ in archive.forecasts {
+    place = (key.station[..], key.window)
+    if outcomes.has(place) { continue }
+    outcomes[place] = match gauges.get(key.station) {
       some(built) => {
         proof gauge.order_is_ignored(
           built.readings,
-          archive.readings_at(target.station),
-          target.window,
+          archive.readings_at(key.station),
+          key.window,
           threshold,
         )
-        built.outcome(target.window, threshold)
+        built.outcome(key.window, threshold)
       }
       none => :excluded(:gap)
     }
@@ -109,15 +109,15 @@ fn outcomes_by_window(archive: Archive, threshold: Amount) -> Map<(Str, Period),
 }
 
 fn judge(archive: Archive, threshold: Amount) -> List<Case> {
-  claim result.map(case => case.lead) == archive.forecasts.keys().map(target => target.lead)
+  claim result.map(case => case.lead) == archive.forecasts.keys().map(key => key.lead)
   claim result == cases_of(archive, threshold)
 
   outcomes = outcomes_by_window(archive, threshold)
-  archive.forecasts.map((target, stated) => Case {
-    lead: target.lead,
-    window_length: target.window.end - target.window.start,
-    probability: stated.probability,
-    outcome: outcomes[(target.station[..], target.window)],
+  archive.forecasts.map((key, listing) => Case {
+    lead: key.lead,
+    window_length: key.window.end - key.window.start,
+    probability: listing.probability,
+    outcome: outcomes[(key.station[..], key.window)],
   })
 }
 
@@ -355,10 +355,10 @@ pub spec fn scores_only_measured(results: [LeadResult], archive: Archive) -> Boo
 pub fn by_lead(archive: Archive, threshold: Amount, binning: Binning?) -> List<LeadResult> {
   claim are_results_of(result, cases_of(archive, threshold), binning)
   claim scores_only_measured(result, archive)
-  claim every target, _ in archive.forecasts { result.any(each => each.lead == target.lead) }
+  claim every key, _ in archive.forecasts { result.any(each => each.lead == key.lead) }
   claim every each in result {
     each.rows.sum(row => row.forecasts) + each.exclusions.size
-      == archive.forecasts.keys().count(target => target.lead == each.lead)
+      == archive.forecasts.keys().count(key => key.lead == each.lead)
   }
 
   results = score_leads(judge(archive, threshold), binning)
@@ -370,7 +370,7 @@ pub spec fn are_without_gauge(stations: [Text], archive: Archive) -> Bool {
   every station: Text {
     stations.has(station)
       == (archive.readings_at(station).is_empty()
-        and any target, _ in archive.forecasts { target.station == station })
+        and any key, _ in archive.forecasts { key.station == station })
   }
 }
 
@@ -379,7 +379,7 @@ pub fn stations_without_gauge(archive: Archive) -> List<Text> {
   claim are_without_gauge(result, archive)
 
   var stations = Set<Text>()
-  for target, _ in archive.forecasts {
+  for key, _ in archive.forecasts {
     invariant every station in stations {
       not archive.readings.has(station)
         and any named, _ in archive.forecasts { named.station == station }
@@ -389,7 +389,7 @@ pub fn stations_without_gauge(archive: Archive) -> List<Text> {
       _rest.has(done) or archive.readings.has(done.station) or stations.has(done.station)
     }
 
-    if not archive.readings.has(target.station) { stations.add(target.station) }
+    if not archive.readings.has(key.station) { stations.add(key.station) }
   }
 
   stations.keys().sorted()

@@ -3,11 +3,16 @@ import server/scenarios
 import ../main { reported, run_on_files, run_on_rows, stopped }
 import ../testing/samples { daily_forecasts, daily_readings, forecast, reading }
 import ../testing/small_world {
-  AnyNumber, Forecast, Forecasts, Observation, Observations, forecast_csv, reading_csv,
+  AnyNumber, ModelForecast, ModelForecasts, Observation, Observations, forecast_csv, reading_csv,
   without_repeats,
 }
 
-fn expect_as_na(drawn: [Forecast], readings: [Observation], first: AnyNumber, second: AnyNumber) {
+fn expect_as_na(
+  drawn: [ModelForecast],
+  readings: [Observation],
+  first: AnyNumber,
+  second: AnyNumber,
+) {
   // A code may be a measured amount too, and then that reading is missing.
   marked = readings.map(each => {
     is_code = each.rain is some(rain) and [first, second].has(AnyNumber(rain))
@@ -140,7 +145,7 @@ test "an amount that equals a code is missing, however near another it is" with 
 }
 
 test "named codes give just the report that NA would" (
-  drawn: Forecasts,
+  drawn: ModelForecasts,
   readings: Observations,
   first: AnyNumber,
   second: AnyNumber,

@@ -5,7 +5,7 @@ import ../main {
 }
 import ../testing/samples { forecast, forecast_file, reading, reading_file }
 import ../testing/small_world {
-  EvenBins, Forecasts, Observations, bin_options, forecast_csv, in_agreement, is_repeat_of,
+  EvenBins, ModelForecasts, Observations, bin_options, forecast_csv, in_agreement, is_repeat_of,
   reading_csv,
 }
 
@@ -177,7 +177,7 @@ test "a second probability is refused with the first row that listed its forecas
 }
 
 test "giving a file twice gives just the report that giving it once does" (
-  drawn: Forecasts,
+  drawn: ModelForecasts,
   readings: Observations,
   bins: EvenBins?,
   position: u8,
@@ -200,7 +200,7 @@ test "giving a file twice gives just the report that giving it once does" (
 }
 
 test "the run stops at the first row that gives a forecast a second probability, and names both" (
-  drawn: Forecasts,
+  drawn: ModelForecasts,
   position: u8,
 ) with scenarios {
   // The rows are in two files, and blank lines set the second one's apart from their positions.

@@ -10,7 +10,8 @@ proof fn takes_row(before: Bin, after: Bin, rows: [Row], at: Int) {
   require if holds(before.from, before.to, row.probability) {
     after.group.forecasts == before.group.forecasts + row.forecasts
       and after.group.wet == before.group.wet + row.wet
-      and after.group.stated == before.group.stated + row.forecasts * row.probability.units
+      and after.group.probability_sum
+        == before.group.probability_sum + row.forecasts * row.probability.units
       and after.group.squared_error == before.group.squared_error + scores.row_gaps(row)
   } else {
     after == before

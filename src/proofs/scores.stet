@@ -93,7 +93,7 @@ proof fn within_is_a_difference(group: Group) {
   n = group.forecasts
   if n == 0 { return }
   rain = group.wet * 1_000_000
-  gap = group.stated - rain
+  gap = group.probability_sum - rain
   prove n * reliability_term(group) <= gap * gap < n * (reliability_term(group) + 1)
 
   // This term is rounded down in the same way.
@@ -105,11 +105,11 @@ proof fn within_expands(rows: [Row], group: Group) {
   spec n = group.forecasts
   spec rain = group.wet * 1_000_000
   spec wet = rows.sum(row => row.wet) * 1_000_000
-  spec stated = rows.sum(row => row.forecasts * row.probability.units)
+  spec probability_sum = rows.sum(row => row.forecasts * row.probability.units)
   claim rows.sum(row => row_within(row, group))
     == n * n * (wet * 1_000_000 - rows.sum(row_gaps))
-      + 2 * n * (stated * (group.stated - rain) - group.stated * wet)
-      + rows.sum(row => row.forecasts) * group.stated * (2 * rain - group.stated)
+      + 2 * n * (probability_sum * (group.probability_sum - rain) - group.probability_sum * wet)
+      + rows.sum(row => row.forecasts) * group.probability_sum * (2 * rain - group.probability_sum)
 
   if rows.last() is some(last) { within_expands(rows[..rows.size - 1], group) }
 }

@@ -2,31 +2,34 @@
 part of verify
 
 // The case for a forecast that the archive has, wherever it was listed.
-spec fn case_for(target: Target, archive: Archive, threshold: Amount) -> Case {
+spec fn case_for(key: ForecastKey, archive: Archive, threshold: Amount) -> Case {
   Case {
-    lead: target.lead,
-    window_length: target.window.end - target.window.start,
-    probability: archive.forecasts.get(target)?.probability else 0,
-    outcome: gauge.outcome_of(archive.readings_at(target.station), target.window, threshold),
+    lead: key.lead,
+    window_length: key.window.end - key.window.start,
+    probability: archive.forecasts.get(key)?.probability else 0,
+    outcome: gauge.outcome_of(archive.readings_at(key.station), key.window, threshold),
   }
 }
 
-proof fn distinct_counts_once(targets: [Target], target: Target) {
-  require every j in 0..targets.size {
-    every i in 0..j { targets[i] != targets[j] }
+proof fn distinct_counts_once(keys: [ForecastKey], key: ForecastKey) {
+  require every j in 0..keys.size {
+    every i in 0..j { keys[i] != keys[j] }
   }
 
-  claim targets.count_of(target) == Int(targets.has(target))
+  claim keys.count_of(key) == Int(keys.has(key))
 }
 
-proof fn same_targets_are_a_permutation(a: Map<Target, Stated>, b: Map<Target, Stated>) {
-  require every target, _ in a { b.has(target) }
-  require every target, _ in b { a.has(target) }
+proof fn same_keys_are_a_permutation(
+  a: Map<ForecastKey, FirstListing>,
+  b: Map<ForecastKey, FirstListing>,
+) {
+  require every key, _ in a { b.has(key) }
+  require every key, _ in b { a.has(key) }
   claim is_permutation(a.keys(), b.keys())
 
-  prove every target: Target { a.keys().count_of(target) == b.keys().count_of(target) } by {
-    distinct_counts_once(a.keys(), target)
-    distinct_counts_once(b.keys(), target)
+  prove every key: ForecastKey { a.keys().count_of(key) == b.keys().count_of(key) } by {
+    distinct_counts_once(a.keys(), key)
+    distinct_counts_once(b.keys(), key)
   }
 }
 
@@ -40,13 +43,12 @@ proof fn scored_cases_were_measured(
   claim count_stating(cases, stated, :wet) + count_stating(cases, stated, :dry)
     <= count_measured(archive, lead, stated)
 
-  prove every target, _ in archive.forecasts {
-    if gauge.outcome_of(archive.readings_at(target.station), target.window, threshold) is :wet
-        | :dry {
-      gauge.is_fully_measured(archive.readings_at(target.station), target.window)
+  prove every key, _ in archive.forecasts {
+    if gauge.outcome_of(archive.readings_at(key.station), key.window, threshold) is :wet | :dry {
+      gauge.is_fully_measured(archive.readings_at(key.station), key.window)
     }
   } by {
-    gauge.scored_was_measured(archive.readings_at(target.station), target.window, threshold)
+    gauge.scored_was_measured(archive.readings_at(key.station), key.window, threshold)
   }
 }
 

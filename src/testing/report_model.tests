@@ -1,10 +1,15 @@
 // A slow, plain model of the whole report, for the small world. It calls none of the real code.
 import ../gauge { Outcome }
 import ./gauge_model { ModelReading }
-import ./small_world { EvenBins, Forecast, Observation, Station }
+import ./small_world { EvenBins, ModelForecast, Observation, Station }
 
 // Expects the report to have just the model's numbers, for forecasts that have no repeats.
-pub fn expect_match(report: Str, forecasts: [Forecast], readings: [Observation], bins: EvenBins?) {
+pub fn expect_match(
+  report: Str,
+  forecasts: [ModelForecast],
+  readings: [Observation],
+  bins: EvenBins?,
+) {
   found = findings(report)
   expected = model_findings(forecasts, readings, bins)
   expect found.size == expected.size
@@ -12,7 +17,7 @@ pub fn expect_match(report: Str, forecasts: [Forecast], readings: [Observation],
 }
 
 // A total of 2 is rain.
-fn model_outcome(forecast: Forecast, readings: [Observation]) -> Outcome {
+fn model_outcome(forecast: ModelForecast, readings: [Observation]) -> Outcome {
   own = readings
     .filter(each => each.station == forecast.station)
     .map(each => ModelReading { start: each.start, length: each.length, rain: each.rain })
@@ -138,7 +143,11 @@ fn model_exclusions(judged: [Judged]) -> List<Text> {
 }
 
 // The lines of the report that depend on the data, as `findings` gives them.
-fn model_findings(forecasts: [Forecast], readings: [Observation], bins: EvenBins?) -> List<Text> {
+fn model_findings(
+  forecasts: [ModelForecast],
+  readings: [Observation],
+  bins: EvenBins?,
+) -> List<Text> {
   var summary = List<Text>(), sections = List<Text>()
   for lead in 1..=2 {
     ahead = forecasts.filter(each => each.lead == lead)

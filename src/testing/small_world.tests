@@ -8,7 +8,7 @@ type Hour = Int where 0 <= it <= 2
 type Length = Int where 1 <= it <= 2
 type Quarters = Int where 1 <= it <= 3
 
-pub data Forecast {
+pub data ModelForecast {
   station: Station,
   start: Hour,
   lead: Length,
@@ -17,10 +17,10 @@ pub data Forecast {
 }
 
 pub data Observation { station: Station, start: Hour, length: Length, rain: Rain? }
-pub type Forecasts = List<Forecast> where 1 <= it.size <= 12
+pub type ModelForecasts = List<ModelForecast> where 1 <= it.size <= 12
 pub type Observations = List<Observation> where it.size <= 12
 
-pub fn forecast_csv(forecasts: [Forecast]) -> Text {
+pub fn forecast_csv(forecasts: [ModelForecast]) -> Text {
   rows = forecasts.map(each => {
     probability = "0.{25 * each.quarters}"
     forecast(each.station.name, each.start, each.start + each.length, probability, each.lead)
@@ -38,13 +38,13 @@ pub fn reading_csv(readings: [Observation], if_missing: Str = "NA") -> Text {
   reading_file(rows)
 }
 
-pub fn is_repeat_of(later: Forecast, earlier: Forecast) -> Bool {
-  Forecast { ..earlier, quarters: later.quarters } == later
+pub fn is_repeat_of(later: ModelForecast, earlier: ModelForecast) -> Bool {
+  ModelForecast { ..earlier, quarters: later.quarters } == later
 }
 
 // Keeps only the first listing of each forecast.
-pub fn without_repeats(drawn: [Forecast]) -> List<Forecast> {
-  var forecasts = List<Forecast>()
+pub fn without_repeats(drawn: [ModelForecast]) -> List<ModelForecast> {
+  var forecasts = List<ModelForecast>()
   for each in drawn {
     if not forecasts.any(kept => is_repeat_of(each, kept)) { forecasts.push(each) }
   }
@@ -53,7 +53,7 @@ pub fn without_repeats(drawn: [Forecast]) -> List<Forecast> {
 }
 
 // Gives each repeat the probability that it first had, since another would stop the run.
-pub fn in_agreement(drawn: [Forecast]) -> List<Forecast> {
+pub fn in_agreement(drawn: [ModelForecast]) -> List<ModelForecast> {
   drawn.map(each => drawn.first_where(first => is_repeat_of(each, first)) else each)
 }
 
