@@ -1,3 +1,4 @@
+import csv
 import ./testing/samples { forecast_header, hours, reading_header }
 
 fn load(files: [Text]) -> Archive {

@@ -2,9 +2,10 @@
 import cli
 import io
 import system
-import ./archive { Archive, BadInput, rows_below_header }
+import ./archive { Archive }
 import ./bins { Binning, Edges, MinCount }
 import ./codes { Code }
+import ./csv_file { BadInput, rows_below_header }
 import ./gauge { Amount, Rainfall }
 import ./report
 import ./verify
