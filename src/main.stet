@@ -7,6 +7,7 @@ import ./bins { Binning, Edges, MinCount }
 import ./codes { Code }
 import ./csv_file { BadInput, rows_below_header }
 import ./gauge { Amount, Rainfall }
+import ./loading
 import ./report
 import ./verify
 
@@ -55,11 +56,11 @@ fn load(files: [cli.File], codes: [Code]) -> Archive {
     files.get(io.read_text.calls.size) is some(file) and path == file.path()
   }
 
-  claim before Archive.add_file(_, _, text, missing) {
+  claim before loading.add_file(_, _, text, missing) {
     missing == codes and last io.read_text returned contents and contents == text
   }
 
-  claim if succeeds { io.read_text never failed and Archive.add_file never failed }
+  claim if succeeds { io.read_text never failed and loading.add_file never failed }
   claim if succeeds {
     io.read_text.calls.size == files.size and result.row_count() == rows_read()
   }
@@ -69,7 +70,7 @@ fn load(files: [cli.File], codes: [Code]) -> Archive {
     invariant io.read_text.calls.size == at and archive.row_count() == rows_read()
 
     text = io.read_text(file.path()) catch e { fail Failure.unreadable("{e.unquoted()}") }
-    archive.add_file(file.text(), text, codes) catch BadInput { line, message } {
+    loading.add_file(edit archive, file.text(), text, codes) catch BadInput { line, message } {
       fail Failure.bad_input("{file.text()}:{line}: {message}")
     }
   }

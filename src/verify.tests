@@ -1,3 +1,4 @@
+import ./loading
 import ./testing/samples { forecast_file, reading_file, row }
 
 const readings: List<Text> = [
@@ -9,8 +10,8 @@ const readings: List<Text> = [
 
 fn load(forecasts: [Text]) -> Archive {
   var archive = Archive()
-  archive.add_file("readings.csv", reading_file(readings), [])
-  archive.add_file("forecasts.csv", forecast_file(forecasts), [])
+  loading.add_file(edit archive, "readings.csv", reading_file(readings), [])
+  loading.add_file(edit archive, "forecasts.csv", forecast_file(forecasts), [])
   archive
 }
 

@@ -1,9 +1,10 @@
 import csv
+import ./scores { Probability }
 import ./testing/samples { forecast_header, hours, reading_header }
 
 fn load(files: [Text]) -> Archive {
   var archive = Archive()
-  for at, file in files { archive.add_file("{at + 1}.csv", file, []) }
+  for at, file in files { add_file(edit archive, "{at + 1}.csv", file, []) }
   archive
 }
 
@@ -12,14 +13,14 @@ fn refusal(files: [Text]) -> Text {
   "accepted"
 }
 
-fn Archive.probabilities(self) -> Map<ForecastKey, Probability> {
-  Map.of_pairs(@forecasts.map((key, first) => (key, first.probability)))
+fn probabilities(archive: Archive) -> Map<ForecastKey, Probability> {
+  Map.of_pairs(archive.forecasts.map((key, first) => (key, first.probability)))
 }
 
 test "a window starts its lead time after issue" {
   archive = load(["{forecast_header}Kew,1970-01-01T06:00Z,24,12,0.3\n"])
   key = ForecastKey { station: "Kew", lead: 24h, window: hours(30, 42) }
-  expect archive.probabilities() == Map.of_pairs([(key, Probability.units(300_000))])
+  expect probabilities(archive) == Map.of_pairs([(key, Probability.units(300_000))])
 }
 
 test "readings are gathered by station from every file" {
