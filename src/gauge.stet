@@ -23,11 +23,12 @@ pub type Outcome = wet | dry | excluded(Exclusion)
 
 pub type Gauge {
   pub readonly readings: List<Reading>,
-  listed: Coverage,          // by any reading, even a missing one
-  outages: Coverage,         // by the readings that are marked as missing
-  rain_before: List<i128>?,  // running totals, or none if any readings overlap
+  listed: Coverage,         // by any reading, even a missing one
+  outages: Coverage,        // by the readings that are marked as missing
+  has_overlaps: Bool,       // whether any two readings share some time
+  rain_before: List<i128>,  // running sums, which are only kept if it has no overlaps
 }
-  claim if @rain_before is some(totals) { are_running_totals(totals, @readings) }
+  claim if not @has_overlaps { are_running_sums(@rain_before, @readings) }
   claim every j in 0..@readings.size {
     every i in 0..j { @readings[i].period.start <= @readings[j].period.start }
   }
@@ -49,23 +50,32 @@ pub fn Gauge.new(take readings: List<Reading>) -> Gauge {
   listed = Coverage(readings.map(reading => reading.period))
   missing = readings.filter(reading => reading.amount is none)
   outages = Coverage(missing.map(reading => reading.period))
-  rain_before = running_totals(readings)
-  Gauge { readings, listed, outages, rain_before }
+  has_overlaps = any_overlap(readings)
+  rain_before = if has_overlaps { [] } else { running_sums(readings) }
+  Gauge { readings, listed, outages, has_overlaps, rain_before }
 }
 
-// What was measured before each position, and then in all, in an Amount's units. Returns none if a
-// reading starts before the last has ended.
-fn running_totals(readings: [Reading]) -> List<i128>? {
-  claim if result is some(totals) { are_running_totals(totals, readings) }
+// Says whether any reading starts before the one ahead of it in the list has ended.
+fn any_overlap(readings: [Reading]) -> Bool {
+  claim result or are_in_sequence(readings)
 
-  var totals: List<i128> = [0]
-  for at, reading in readings {
-    if at > 0 and reading.period.start < readings[at - 1].period.end { return none }
-    totals.push(totals[at] + (reading.amount?.units else 0))
-  }
-
-  totals
+  any at in 1..readings.size { readings[at].period.start < readings[at - 1].period.end }
 }
+
+// What was measured before each position, and then in all, in an Amount's units.
+fn running_sums(readings: [Reading]) -> List<i128> {
+  proved require are_in_sequence(readings)
+  claim are_running_sums(result, readings)
+
+  var sums: List<i128> = [0]
+  sums.reserve(readings.size)
+  for at, reading in readings { sums.push(sums[at] + (reading.amount?.units else 0)) }
+  sums
+}
+
+// The least and the most that any run of readings adds up to, in an Amount's units. They differ
+// only if overlapping readings disagree.
+data Extremes { least: i128, most: i128 }
 
 pub fn Gauge.outcome(self, window: Period, threshold: Amount) -> Outcome {
   claim result == outcome_of(@readings, window, threshold)
@@ -77,19 +87,14 @@ pub fn Gauge.outcome(self, window: Period, threshold: Amount) -> Outcome {
   claim if result is :dry { not has_rain_inside(@readings, window, threshold) }
 
   proof scored_was_measured(@readings, window, threshold)
-  if @rain_before is some(rain_before) {
-    total = @sole_total(rain_before, window) else return :excluded(@misfit(window))
-    return if total >= threshold.units { :wet } else { :dry }
-  }
+  runs = (if @has_overlaps { @search_runs(window) } else { @sole_run(window) })
+    else return :excluded(@misfit(window))
+  if runs.least >= threshold.units { return :wet }
 
-  totals = @totals(window) else return :excluded(@misfit(window))
-  if totals.least >= threshold.units {
-    :wet
-  } else if totals.most < threshold.units and @most_inside(window) < threshold.units {
-    :dry
-  } else {
-    :excluded(:conflict)
-  }
+  // Only readings that overlap a run can show more rain than it has.
+  is_contradicted =
+    @has_overlaps and (runs.most >= threshold.units or @most_inside(window) >= threshold.units)
+  if is_contradicted { :excluded(:conflict) } else { :dry }
 }
 
 // Explains why no run of measured readings fits the window.
@@ -100,21 +105,23 @@ fn Gauge.misfit(self, window: Period) -> Exclusion {
 }
 
 // Where no readings overlap, at most one run fits a window, and it has all the rain that's inside.
-// Returns its total, in a time that doesn't depend on its length, or none if there's no such run.
-fn Gauge.sole_total(self, rain_before: [i128], window: Period) -> i128? {
-  proved require are_running_totals(rain_before, @readings)
+// Adds it up in a time that doesn't depend on its length. Returns none if there's no such run.
+fn Gauge.sole_run(self, window: Period) -> Extremes? {
+  proved require not @has_overlaps
   claim every total: i128 {
-    if has_run(@readings, window.start, window.end, total) { result == total }
+    if has_run(@readings, window.start, window.end, total) { result?.least == total }
   }
 
-  claim if result is some(total) {
-    has_run(@readings, window.start, window.end, total) and every chosen: Choice {
-      if lie_apart(chosen, @readings, window) { rain_in(chosen) <= total }
-    }
+  claim if result is some(run) {
+    run.least == run.most
+      and has_run(@readings, window.start, window.end, run.least)
+      and every chosen: Choice {
+        if lie_apart(chosen, @readings, window) { rain_in(chosen) <= run.least }
+      }
   }
 
   (first, after_last) = @positions(window)
-  proof every_run_is_the_same(@readings, rain_before, window, first, after_last)
+  proof every_run_is_the_same(@readings, @rain_before, window, first, after_last)
   fits = first < after_last
     and @readings[first].period.start == window.start
     and @readings[after_last - 1].period.end == window.end
@@ -122,32 +129,29 @@ fn Gauge.sole_total(self, rain_before: [i128], window: Period) -> i128? {
     and not @outages.overlaps(window)
   if not fits { return none }
 
-  proof difference_is_a_run(@readings, rain_before, window, first, after_last - 1)
-  proof difference_is_the_most(@readings, rain_before, window, first, after_last)
-  rain_before[after_last] - rain_before[first]
+  proof difference_is_a_run(@readings, @rain_before, window, first, after_last - 1)
+  proof difference_is_the_most(@readings, @rain_before, window, first, after_last)
+  total = @rain_before[after_last] - @rain_before[first]
+  Extremes { least: total, most: total }
 }
 
-// The least and the most that any run of readings adds up to, in an Amount's units. They differ
-// only if overlapping readings disagree.
-data Totals { least: i128, most: i128 }
-
-// Adds up the runs that fit the window. Returns none if there's no such run.
-fn Gauge.totals(self, window: Period) -> Totals? {
-  claim if result is some(totals) { are_reached(@readings, window.start, window.end, totals) }
+// Adds up every run that fits the window, reading by reading. Returns none if there's no such run.
+fn Gauge.search_runs(self, window: Period) -> Extremes? {
+  claim if result is some(extremes) { are_reached(@readings, window.start, window.end, extremes) }
   claim every total: i128 {
     if has_run(@readings, window.start, window.end, total) {
-      result is some(totals) and totals.least <= total <= totals.most
+      result is some(extremes) and extremes.least <= total <= extremes.most
     }
   }
 
   starting_inside = @starting_inside(window)
 
-  // The totals from the window's start to each time at which a run ends.
-  var reached = Map<Moment, Totals>()
-  reached[window.start] = Totals { least: 0, most: 0 }
+  // The extremes of the runs from the window's start to each time at which one ends.
+  var reached = Map<Moment, Extremes>()
+  reached[window.start] = Extremes { least: 0, most: 0 }
   for at, reading in starting_inside {
-    invariant reached.get(window.start) == Totals { least: 0, most: 0 }
-    invariant every end, totals in reached { are_reached(@readings, window.start, end, totals) }
+    invariant reached.get(window.start) == Extremes { least: 0, most: 0 }
+    invariant every end, extremes in reached { are_reached(@readings, window.start, end, extremes) }
     invariant every done in starting_inside[..at] { is_added(reached, done) }
 
     extend_runs(edit reached, reading)
@@ -155,7 +159,7 @@ fn Gauge.totals(self, window: Period) -> Totals? {
 
   prove every total: i128 {
     if has_run(@readings, window.start, window.end, total) {
-      reached.get(window.end) is some(totals) and totals.least <= total <= totals.most
+      reached.get(window.end) is some(extremes) and extremes.least <= total <= extremes.most
     }
   } by {
     no_run_is_missed(@readings, reached, window, window.end, total)
@@ -165,12 +169,12 @@ fn Gauge.totals(self, window: Period) -> Totals? {
 }
 
 // Adds a measured reading to the runs that end where it starts.
-fn extend_runs(edit reached: Map<Moment, Totals>, reading: Reading) {
+fn extend_runs(edit reached: Map<Moment, Extremes>, reading: Reading) {
   amount = reading.amount else return
   before = reached.get(reading.period.start) else return
-  var after = Totals { least: before.least + amount.units, most: before.most + amount.units }
+  var after = Extremes { least: before.least + amount.units, most: before.most + amount.units }
   if reached.get(reading.period.end) is some(other) {
-    after = Totals { least: min(after.least, other.least), most: max(after.most, other.most) }
+    after = Extremes { least: min(after.least, other.least), most: max(after.most, other.most) }
   }
 
   reached[reading.period.end] = after

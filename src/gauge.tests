@@ -84,7 +84,7 @@ test "every window's outcome matches a search of all the runs and sets" (
 
 fn are_apart(a: ModelReading, b: ModelReading) -> Bool { a.end() <= b.start or b.end() <= a.start }
 
-test "rows that only overlap their repeats have running totals, which match it too" (
+test "readings that only overlap their repeats take the fast way, and match it too" (
   drawn: List<ModelReading>,
 ) {
   var readings = List<ModelReading>()
@@ -92,6 +92,6 @@ test "rows that only overlap their repeats have running totals, which match it t
     if readings.all(kept => kept == each or are_apart(kept, each)) { readings.push(each) }
   }
 
-  expect gauge_of(readings).rain_before is not none
+  expect not gauge_of(readings).has_overlaps
   expect_as_model(readings)
 }

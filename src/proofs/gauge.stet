@@ -1,14 +1,14 @@
 // The lemmas behind the gauge's claims. Those about a run follow it backward from its last reading.
 part of gauge
 
-spec fn are_reached(readings: [Reading], start: Moment, end: Moment, totals: Totals) -> Bool {
+spec fn are_reached(readings: [Reading], start: Moment, end: Moment, extremes: Extremes) -> Bool {
   start <= end
-    and has_run(readings, start, end, totals.least)
-    and has_run(readings, start, end, totals.most)
+    and has_run(readings, start, end, extremes.least)
+    and has_run(readings, start, end, extremes.most)
 }
 
-// Says that the totals at this reading's end take in the runs that it extends.
-spec fn is_added(reached: Map<Moment, Totals>, reading: Reading) -> Bool {
+// Says that the extremes at this reading's end take in the runs that it extends.
+spec fn is_added(reached: Map<Moment, Extremes>, reading: Reading) -> Bool {
   amount = reading.amount else return true
   before = reached.get(reading.period.start) else return true
   reached.get(reading.period.end) is some(after)
@@ -18,18 +18,18 @@ spec fn is_added(reached: Map<Moment, Totals>, reading: Reading) -> Bool {
 
 proof fn no_run_is_missed(
   readings: [Reading],
-  reached: Map<Moment, Totals>,
+  reached: Map<Moment, Extremes>,
   window: Period,
   end: Moment,
   total: Int,
 ) {
-  require reached.get(window.start) == Totals { least: 0, most: 0 }
+  require reached.get(window.start) == Extremes { least: 0, most: 0 }
   require every reading in readings {
     if window.start <= reading.period.start < window.end { is_added(reached, reading) }
   }
 
   require end <= window.end, has_run(readings, window.start, end, total)
-  claim reached.get(end) is some(totals) and totals.least <= total <= totals.most
+  claim reached.get(end) is some(extremes) and extremes.least <= total <= extremes.most
   decreases end.micros() - window.start.micros()
 
   if end > window.start {
@@ -225,9 +225,9 @@ spec fn are_in_sequence(readings: [Reading]) -> Bool {
   }
 }
 
-spec fn are_running_totals(totals: [i128], readings: [Reading]) -> Bool {
-  are_in_sequence(readings) and totals.size == readings.size + 1 and every at in 0..readings.size {
-    totals[at + 1] == totals[at] + (readings[at].amount?.units else 0)
+spec fn are_running_sums(sums: [i128], readings: [Reading]) -> Bool {
+  are_in_sequence(readings) and sums.size == readings.size + 1 and every at in 0..readings.size {
+    sums[at + 1] == sums[at] + (readings[at].amount?.units else 0)
   }
 }
 
@@ -240,16 +240,16 @@ spec fn is_position_of(position: Int, readings: [Reading], instant: Moment) -> B
 // Where no readings overlap, a run has to take in all those that start inside it.
 proof fn run_is_a_difference(
   readings: [Reading],
-  totals: [i128],
+  sums: [i128],
   start: Moment,
   end: Moment,
   first: Int,
   after_last: Int,
   total: Int,
 ) {
-  require are_running_totals(totals, readings), has_run(readings, start, end, total)
+  require are_running_sums(sums, readings), has_run(readings, start, end, total)
   require is_position_of(first, readings, start), is_position_of(after_last, readings, end)
-  claim total == totals[after_last] - totals[first]
+  claim total == sums[after_last] - sums[first]
   claim if start < end {
     first < after_last
       and readings[first].period.start == start
@@ -263,7 +263,7 @@ proof fn run_is_a_difference(
   if start < end {
     last = readings[after_last - 1]
     spec before = total - (last.amount?.units else 0)
-    run_is_a_difference(readings, totals, start, last.period.start, first, after_last - 1, before)
+    run_is_a_difference(readings, sums, start, last.period.start, first, after_last - 1, before)
   }
 }
 
@@ -280,16 +280,16 @@ proof fn run_has_no_flaw(readings: [Reading], window: Period, total: Int) {
 
 proof fn every_run_is_the_same(
   readings: [Reading],
-  totals: [i128],
+  sums: [i128],
   window: Period,
   first: Int,
   after_last: Int,
 ) {
-  require are_running_totals(totals, readings), is_position_of(first, readings, window.start)
+  require are_running_sums(sums, readings), is_position_of(first, readings, window.start)
   require is_position_of(after_last, readings, window.end)
   claim every total: i128 {
     if has_run(readings, window.start, window.end, total) {
-      total == totals[after_last] - totals[first]
+      total == sums[after_last] - sums[first]
         and first < after_last
         and readings[first].period.start == window.start
         and readings[after_last - 1].period.end == window.end
@@ -297,65 +297,65 @@ proof fn every_run_is_the_same(
         and not has_outage(readings, window)
     }
   } by {
-    run_is_a_difference(readings, totals, window.start, window.end, first, after_last, total)
+    run_is_a_difference(readings, sums, window.start, window.end, first, after_last, total)
     run_has_no_flaw(readings, window, total)
   }
 }
 
 proof fn difference_is_a_run(
   readings: [Reading],
-  totals: [i128],
+  sums: [i128],
   window: Period,
   first: Int,
   last: Int,
 ) {
-  require are_running_totals(totals, readings), 0 <= first <= last < readings.size
+  require are_running_sums(sums, readings), 0 <= first <= last < readings.size
   require is_listed(readings, window), not has_outage(readings, window)
   require readings[first].period.start == window.start, readings[last].period.end <= window.end
-  claim has_run(readings, window.start, readings[last].period.end, totals[last + 1] - totals[first])
+  claim has_run(readings, window.start, readings[last].period.end, sums[last + 1] - sums[first])
   decreases last
 
   if first < last {
     // Any time between two neighbors would be a gap.
     prove readings[last - 1].period.end == readings[last].period.start
-    difference_is_a_run(readings, totals, window, first, last - 1)
+    difference_is_a_run(readings, sums, window, first, last - 1)
   }
 }
 
 proof fn choice_is_at_most_a_difference(
   readings: [Reading],
-  totals: [i128],
+  sums: [i128],
   window: Period,
   first: Int,
   after_last: Int,
   chosen: Choice,
 ) {
-  require are_running_totals(totals, readings), 0 <= first <= after_last <= readings.size
+  require are_running_sums(sums, readings), 0 <= first <= after_last <= readings.size
   require lie_apart(chosen, readings[first..after_last], window)
-  claim rain_in(chosen) <= totals[after_last] - totals[first]
+  claim rain_in(chosen) <= sums[after_last] - sums[first]
   decreases after_last
 
   if first == after_last { return }
   if chosen.readings.find(readings[after_last - 1]) is some(at) {
     others = Choice { readings: chosen.readings.without(at) }
-    choice_is_at_most_a_difference(readings, totals, window, first, after_last - 1, others)
+    choice_is_at_most_a_difference(readings, sums, window, first, after_last - 1, others)
   } else {
-    choice_is_at_most_a_difference(readings, totals, window, first, after_last - 1, chosen)
+    choice_is_at_most_a_difference(readings, sums, window, first, after_last - 1, chosen)
   }
 }
 
 proof fn difference_is_the_most(
   readings: [Reading],
-  totals: [i128],
+  sums: [i128],
   window: Period,
   first: Int,
   after_last: Int,
 ) {
-  require are_running_totals(totals, readings), is_position_of(first, readings, window.start)
+  require are_running_sums(sums, readings), is_position_of(first, readings, window.start)
   require is_position_of(after_last, readings, window.end), first <= after_last
   claim every chosen: Choice {
-    if lie_apart(chosen, readings, window) { rain_in(chosen) <= totals[after_last] - totals[first] }
+    if lie_apart(chosen, readings, window) { rain_in(chosen) <= sums[after_last] - sums[first] }
   } by {
-    choice_is_at_most_a_difference(readings, totals, window, first, after_last, chosen)
+    choice_is_at_most_a_difference(readings, sums, window, first, after_last, chosen)
   }
 }
