@@ -29,6 +29,12 @@ pub type Archive {
     @listings.has(Forecast { key, probability: first.probability })
   }
 
+// Each forecast once, in the order that they were first listed.
+pub spec fn Archive.kept_forecasts(self) -> [Forecast] {
+  @forecasts.entry_list()
+    .map(entry => Forecast { key: entry.key, probability: entry.value.probability })
+}
+
 pub spec fn Archive.readings_at(self, station: Str) -> [Reading] {
   if @readings.get(station) is some(readings) { readings } else { [] }
 }

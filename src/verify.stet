@@ -1,7 +1,7 @@
 // Pairs each forecast with what its station's gauge saw, and scores the pairs by lead time.
 part proofs/verify
 
-import ./archive { Archive, FirstListing, ForecastKey }
+import ./archive { Archive, Forecast }
 import ./bins { Bin, Binning }
 import ./gauge { Amount, Exclusion, Gauge, Outcome }
 import ./periods { Period }
@@ -16,25 +16,18 @@ pub data Case {
 }
 
 // A forecast, with what all the readings of its own station say of its window.
-pub spec fn case_of(
-  forecast: MapEntry<ForecastKey, FirstListing>,
-  archive: Archive,
-  threshold: Amount,
-) -> Case {
+pub spec fn case_of(forecast: Forecast, archive: Archive, threshold: Amount) -> Case {
+  key = forecast.key
   Case {
-    lead: forecast.key.lead,
-    window_length: forecast.key.window.end - forecast.key.window.start,
-    probability: forecast.value.probability,
-    outcome: gauge.outcome_of(
-      archive.readings_at(forecast.key.station),
-      forecast.key.window,
-      threshold,
-    ),
+    lead: key.lead,
+    window_length: key.window.end - key.window.start,
+    probability: forecast.probability,
+    outcome: gauge.outcome_of(archive.readings_at(key.station), key.window, threshold),
   }
 }
 
 pub spec fn cases_of(archive: Archive, threshold: Amount) -> [Case] {
-  archive.forecasts.entry_list().map(forecast => case_of(forecast, archive, threshold))
+  archive.kept_forecasts().map(forecast => case_of(forecast, archive, threshold))
 }
 
 // Says that each row of either archive is in the other too, however often and in whatever order.
@@ -51,22 +44,20 @@ pub proof fn repeats_are_ignored(once: Archive, again: Archive, threshold: Amoun
   require have_same_rows(once, again)
   claim is_permutation(cases_of(once, threshold), cases_of(again, threshold))
 
-  same_keys_are_a_permutation(once.forecasts, again.forecasts)
-  prove every key in again.forecasts.keys() {
-    case_for(key, once, threshold) == case_for(key, again, threshold)
+  same_forecasts_are_kept(once, again)
+  prove every forecast in again.kept_forecasts() {
+    case_of(forecast, once, threshold) == case_of(forecast, again, threshold)
   } by {
     gauge.order_is_ignored(
-      once.readings_at(key.station),
-      again.readings_at(key.station),
-      key.window,
+      once.readings_at(forecast.key.station),
+      again.readings_at(forecast.key.station),
+      forecast.key.window,
       threshold,
     )
   }
 
-  prove cases_of(once, threshold)
-    == once.forecasts.keys().map(key => case_for(key, once, threshold))
   prove cases_of(again, threshold)
-    == again.forecasts.keys().map(key => case_for(key, once, threshold))
+    == again.kept_forecasts().map(forecast => case_of(forecast, once, threshold))
 }
 
 fn gauges_by_station(archive: Archive) -> Map<Text, Gauge> {
@@ -109,7 +100,6 @@ fn outcomes_by_window(archive: Archive, threshold: Amount) -> Map<(Str, Period),
 }
 
 fn judge(archive: Archive, threshold: Amount) -> List<Case> {
-  claim result.map(case => case.lead) == archive.forecasts.keys().map(key => key.lead)
   claim result == cases_of(archive, threshold)
 
   outcomes = outcomes_by_window(archive, threshold)

@@ -1,35 +1,30 @@
-// The lemmas that carry the gauge's claims through to the results.
+// The lemmas behind two of verify's claims: that repeated rows change no case, and that only
+// measured windows are scored.
 part of verify
 
-// The case for a forecast that the archive has, wherever it was listed.
-spec fn case_for(key: ForecastKey, archive: Archive, threshold: Amount) -> Case {
-  Case {
-    lead: key.lead,
-    window_length: key.window.end - key.window.start,
-    probability: archive.forecasts.get(key)?.probability else 0,
-    outcome: gauge.outcome_of(archive.readings_at(key.station), key.window, threshold),
-  }
-}
-
-proof fn distinct_counts_once(keys: [ForecastKey], key: ForecastKey) {
-  require every j in 0..keys.size {
-    every i in 0..j { keys[i] != keys[j] }
+proof fn distinct_counts_once(forecasts: [Forecast], forecast: Forecast) {
+  require every j in 0..forecasts.size {
+    every i in 0..j { forecasts[i] != forecasts[j] }
   }
 
-  claim keys.count_of(key) == Int(keys.has(key))
+  claim forecasts.count_of(forecast) == Int(forecasts.has(forecast))
 }
 
-proof fn same_keys_are_a_permutation(
-  a: Map<ForecastKey, FirstListing>,
-  b: Map<ForecastKey, FirstListing>,
-) {
-  require every key, _ in a { b.has(key) }
-  require every key, _ in b { a.has(key) }
-  claim is_permutation(a.keys(), b.keys())
+proof fn listed_is_kept_once(archive: Archive, forecast: Forecast) {
+  claim archive.kept_forecasts().count_of(forecast) == Int(archive.listings.has(forecast))
 
-  prove every key: ForecastKey { a.keys().count_of(key) == b.keys().count_of(key) } by {
-    distinct_counts_once(a.keys(), key)
-    distinct_counts_once(b.keys(), key)
+  distinct_counts_once(archive.kept_forecasts(), forecast)
+}
+
+proof fn same_forecasts_are_kept(a: Archive, b: Archive) {
+  require have_same_rows(a, b)
+  claim is_permutation(a.kept_forecasts(), b.kept_forecasts())
+
+  prove every forecast: Forecast {
+    a.kept_forecasts().count_of(forecast) == b.kept_forecasts().count_of(forecast)
+  } by {
+    listed_is_kept_once(a, forecast)
+    listed_is_kept_once(b, forecast)
   }
 }
 
