@@ -57,8 +57,8 @@ fn lead_section(result: LeadResult) -> Text {
   var section = "Lead {length_text(result.lead)} (windows of {lengths})\n"
   section += match (result.scores, result.bins) {
     (none, _) => "Nothing could be scored.\n"
-    (some(_), none) => reliability(result.rows)
-    (some(parts), some(binned)) => binned_reliability(binned) + shares_of_resolution(parts)
+    (some(_), none) => table_by_probability(result.rows)
+    (some(parts), some(binned)) => table_by_bin(binned) + shares_of_resolution(parts)
   }
 
   for reason in Exclusion.all {
@@ -71,24 +71,25 @@ fn lead_section(result: LeadResult) -> Text {
   section
 }
 
-type Frequency = Decimal(4)
+// A number from 0 to 1, as a table shows it.
+type Fraction = Decimal(4)
 
 // How often it rained, rounded to four places, and a half upward.
-fn frequency(wet: Int, forecasts: Int) -> Frequency {
+fn frequency(wet: Int, forecasts: Int) -> Fraction {
   require forecasts >= 1, wet >= 0
   claim -forecasts < 2 * (result.units * forecasts - 10_000 * wet) <= forecasts
 
-  Frequency.from_ratio(wet, forecasts, :half_up) else panic("a frequency is from 0 to 1")
+  Fraction.from_ratio(wet, forecasts, :half_up) else panic("a frequency is from 0 to 1")
 }
 
 // It's rounded as a frequency is.
-fn mean_probability(group: Group) -> Frequency {
+fn mean_probability(group: Group) -> Fraction {
   require group.forecasts >= 1
   claim -50 * group.forecasts
     < 100 * result.units * group.forecasts - group.probability_sum
     <= 50 * group.forecasts
 
-  Frequency.from_ratio(group.probability_sum, group.forecasts * 1_000_000, :half_up)
+  Fraction.from_ratio(group.probability_sum, group.forecasts * 1_000_000, :half_up)
     else panic("a probability is from 0 to 1")
 }
 
@@ -102,7 +103,7 @@ fn common_width(probabilities: [Probability]) -> Int {
   width
 }
 
-fn reliability(rows: [Row]) -> Text {
+fn table_by_probability(rows: [Row]) -> Text {
   width = common_width(rows.map(row => row.probability))
   aligned(["Probability", "Scored", "Rained", "Frequency"], rows.map(row => [
     row.probability.text().first_bytes(width),
@@ -112,7 +113,7 @@ fn reliability(rows: [Row]) -> Text {
   ]))
 }
 
-fn binned_reliability(binned: [Bin]) -> Text {
+fn table_by_bin(binned: [Bin]) -> Text {
   // Each bin starts at 0 or where another ends.
   width = common_width(binned.map(bin => bin.to))
   aligned(["From", "To", "Scored", "Mean", "Rained", "Frequency"], binned.map(bin => {

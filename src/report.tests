@@ -38,7 +38,7 @@ test "the report has a summary, and then each lead time's table and exclusions" 
 
 test "close probabilities can be told apart" {
   rows = [row(0.333, 1, 0), row(0.3333, 1, 1)]
-  expect reliability(rows) == """
+  expect table_by_probability(rows) == """
     Probability  Scored  Rained  Frequency
          0.3330       1       0     0.0000
          0.3333       1       1     1.0000
