@@ -27,7 +27,6 @@
     header, or in three different columns, can still join rows unnoticed.
 
 ## Other rules that a user would notice
-- A lead time pools windows of different lengths, and the report names the lengths.
 - A repeated forecast's values are compared once they're read and rounded, so `0.7999999999999999`
   repeats `0.8`. Two different probabilities stop the run even if the forecast would be excluded.
 - Station names have to match exactly, apart from spaces around them. Column names ignore case.
@@ -54,4 +53,3 @@
 - A code may be too large to be an amount, as `1e20` is. A cell then has to equal it exactly.
 - How near an amount is to a code is judged after its rounding, so only an equal one is near a code
   below 1. An amount that's negative or too large is refused as such, even beside a code.
-- A day in `lead` or `window` is always 24 hours, even across a clock change.

@@ -1,13 +1,37 @@
 # brier
 
-Scores rain probability forecasts against gauge readings. For each lead time it prints the Brier
-score, its three parts and a reliability table. A forecast is scored only if readings cover its exact
-window, and the rest are tallied by reason.
+This command tells a forecaster how good a season's rain forecasts were. You give it files of forecast
+probabilities and of rain gauge readings, and the amount that counts as rain. For each lead time, it
+prints the Brier score, the score's three parts and a reliability table. A forecast is scored only if
+readings cover its exact window, so a missing observation never passes for dry weather.
+
+## Scoring forecasts
+
+The command needs two kinds of CSV file. The first lists forecasts, and example/forecasts.csv begins
+like this:
+
+    station,issued,lead,window,probability
+    Kew,2026-03-01T06:00Z,24,12,0.8
+
+This forecast gives Kew an 80% chance of rain in the 12 hours that start 24 hours after its issue.
+Those 12 hours are its window, and the 24 are its lead time.
+
+The second kind lists gauge readings, and example/readings.csv begins like this:
+
+    station,start,end,amount
+    Kew,2026-03-02T06:00Z,2026-03-02T12:00Z,0.1
+    Kew,2026-03-02T12:00Z,2026-03-02T18:00Z,0.1
+
+Each `amount` is what fell from `start` to `end`. These two readings fit that forecast's window end to
+end, and add up to 0.2. A window is wet if its total is at least the threshold, which is in the same
+unit as the readings.
+
+From the top of this project, build the command and run it on those files:
 
     stet build
     tmp/main --threshold 0.2 example/forecasts.csv example/readings.csv
 
-prints
+It prints this report:
 
     Rain is a total of 0.2 or more in a forecast's window.
 
@@ -32,15 +56,73 @@ prints
     Excluded 1 (gap): no reading is listed for some or all of the window
     Excluded 1 (missing): a reading in the window is marked as missing
 
-A window is wet if its total is at least the threshold, which is in the same unit as the readings.
-A dry total is excluded as a conflict if readings that lie wholly inside its window add up to the
+The exit code is 0 after a report, 1 for bad data, 2 for a wrong option or an unreadable file, and 3 if
+the report couldn't be written. Giving `--threshold`, `--bins` or `--min-count` more than once is a
+wrong option, even with the same value.
+
+## Reading the report
+
+- The **Brier score** is the mean squared gap between each probability and its outcome, which is 1 for
+  a wet window and 0 for a dry one.
+- **Reliability** measures how far the probabilities were from how often it really rained.
+- **Resolution** measures how well the forecasts separated wet windows from dry ones.
+- **Uncertainty** measures how variable the weather itself was.
+
+Each lead time then has a reliability table, which shows how often it rained after each stated
+probability. Below the table, the forecasts that couldn't be scored are counted by reason.
+
+A forecast is scored from a run of its own station's measured readings that fits its window end to
+end. A gauge's readings may overlap, as hourly amounts and daily totals do, and any run that fits will
+do. If none fits, the forecast is excluded for the first of these reasons that applies:
+
+1. It's a `gap` if some of the window has no reading listed.
+2. It's `missing` if a reading that's marked as missing shares some time with the window.
+3. Otherwise it's an `overhang`: the readings span the window, but no run of them fits it exactly.
+
+A forecast is excluded as a `conflict` if one run says that its window was wet and another that it was
+dry. A dry total is also a conflict if readings that lie wholly inside its window add up to the
 threshold or more. They may touch or lie apart, but those that share time are never added together.
 A reading that reaches outside the window is no evidence either way, since its rain may have fallen
 there: a total of 0 for 06:00 to 18:00 is still dry beside a 5 for 17:00 to 19:00.
 
-The exit code is 1 for bad data, 2 for a wrong option or an unreadable file, and 3 if the report
-couldn't be written. Giving `--threshold`, `--bins` or `--min-count` more than once is a wrong option,
-even with the same value.
+## The files
+
+Give any number of UTF-8 CSV files, in any order. The header says which kind each is. Columns and rows
+may be in any order, and other columns are ignored.
+
+Times are ISO 8601, and need `Z` or an offset such as `+01:00`, so files from different time zones can
+be mixed. `lead` and `window` are in hours, or have a unit, as in `90m` or `2d`. `probability` is from
+0 to 1.
+
+Files may overlap, as monthly downloads often do. A forecast that's listed more than once, in one file
+or in several, counts as one, and repeated readings are harmless too. Two rows are the same forecast
+if they have the same station, time of issue, lead and window, however the times and lengths are
+spelled. If their probabilities differ, the run stops at the later row, since the command can't tell
+which you meant. The message also gives the first row that listed that forecast, taking the files in
+the order given.
+
+Two stray quotes, such as ditto marks in a column of notes, make one cell of all the rows between them.
+So a quoted cell stops the run if it holds both a line break and at least as many commas as separate
+the header's columns: five, if there are six columns. That goes for any column of any row, even the
+header, and even for a real note.
+
+## Missing readings
+
+Leave an amount empty, or write `NA` or `NaN`, if it's missing. If your files have a code for missing,
+name it with `--missing`, once for each code. The file example/coded_readings.csv has `9999` where
+example/readings.csv has `NA`, so this prints the same report as before:
+
+    tmp/main --threshold 0.2 --missing 9999 example/forecasts.csv example/coded_readings.csv
+
+Every amount that equals a code is then a missing reading, in all files. A code is a number with at
+most six decimal places. It matches by value once the amount is rounded, so `9999` matches `9999.0` and
+`9.999e3`. It never applies to another column, or to a window's total. Unless they're named, `9999` is
+read as rain and `-999` stops the run. A letter such as `T` always stops it.
+
+An amount that, once it's rounded, equals no code but differs from one by no more than one part in a
+million of that code stops the run. So beside `--missing 1000`, both `999.999` and `1000.001` stop it,
+and `1000.001001` is rain. This catches an export that writes 999.9 as `999.9000244140625`. The message
+shows the rounded amount, here `999.900024`, which you can then name with `--missing` too.
 
 ## Bins
 
@@ -56,14 +138,17 @@ only a forecast or two, and reliability and resolution then measure noise. `--bi
   still short, it joins the one before, if there is one. Excluded forecasts never count.
 
 A bin includes its From but not its To, and the last also includes 1. A probability is placed after
-it's rounded to six places. Each lead time's table then looks like this, where Mean is the bin's mean
-probability:
+it's rounded to six places. This scores the example in three bins:
+
+    tmp/main --threshold 0.2 --bins 0,0.1,0.5,1 example/forecasts.csv example/readings.csv
+
+The table for 24 hours then looks like this, where Mean is the bin's mean probability:
 
     From    To  Scored    Mean  Rained  Frequency
-    0.00  0.05       0       -       0          -
-    0.05  0.30       2  0.1500       0     0.0000
-    0.30  1.00       3  0.7000       2     0.6667
-    Resolution is 0.1067 between bins and 0.0630 within them.
+    0.00  0.10       0       -       0          -
+    0.10  0.50       3  0.2000       1     0.3333
+    0.50  1.00       2  0.8000       2     1.0000
+    Resolution is 0.1067 between bins and 0.0000 within them.
 
 Bins don't change the Brier score, uncertainty or the exclusions. For the rest, take each scored
 forecast's probability p and outcome o, its bin's mean probability m and rain frequency f, and the lead
@@ -79,66 +164,29 @@ The summary's resolution is the sum of those two shares, so that the parts still
 It may be negative too. Other tools may print only the first share as resolution, so compare theirs
 with the number between bins.
 
-## The files
+## Limits
 
-Give any number of UTF-8 CSV files, in any order. The header says which kind each is. Columns and rows
-may be in any order, and other columns are ignored.
-
-    station,issued,lead,window,probability
-    Kew,2026-03-01T06:00Z,24,12,0.8
-
-This forecast is for the 12 hours that start 24 hours after issue. `lead` and `window` are in hours,
-or have a unit, as in `90m` or `2d`. `probability` is from 0 to 1.
-
-Files may overlap, as monthly downloads often do. A forecast that's listed more than once, in one file
-or in several, counts as one, and repeated readings are harmless too. Two rows are the same forecast
-if they have the same station, time of issue, lead and window, however the times and lengths are
-spelled. If their probabilities differ, the run stops at the later row, since the command can't tell
-which you meant. The message also gives the first row that listed that forecast, taking the files in
-the order given.
-
-    station,start,end,amount
-    Kew,2026-03-02T06:00Z,2026-03-02T12:00Z,0.1
-    Kew,2026-03-02T12:00Z,2026-03-02T18:00Z,NA
-
-`amount` is what fell from `start` to `end`. Leave it empty, or write `NA` or `NaN`, if it's missing.
-If your files have a code for missing, name it with `--missing`, once for each code:
-
-    tmp/main --threshold 0.2 --missing 9999 --missing -999 forecasts.csv readings.csv
-
-Every amount that equals a code is then a missing reading, in all files. A code is a number with at
-most six decimal places. It matches by value once the amount is rounded, so `9999` matches `9999.0` and
-`9.999e3`. It never applies to another column, or to a window's total. Unless they're named, `9999` is
-read as rain and `-999` stops the run. A letter such as `T` always stops it.
-
-An amount that, once it's rounded, equals no code but differs from one by no more than one part in a
-million of that code stops the run. So beside `--missing 1000`, both `999.999` and `1000.001` stop it,
-and `1000.001001` is rain. This catches an export that writes 999.9 as `999.9000244140625`. The message
-shows the rounded amount, here `999.900024`, which you can then name with `--missing` too.
-
-Times are ISO 8601, and need `Z` or an offset such as `+01:00`, so files from different time zones can
-be mixed. As they're read, probabilities and amounts are rounded to six decimal places, and `lead` and
-`window` to a millisecond. Each amount is rounded before it's added, so if yours are very small, use a
-unit such as millimetres: in metres, `4e-7` is read as 0.
-
-Two stray quotes, such as ditto marks in a column of notes, make one cell of all the rows between them.
-So a quoted cell stops the run if it holds both a line break and at least as many commas as separate
-the header's columns: five, if there are six columns. That goes for any column of any row, even the
-header, and even for a real note. Any other quoted cell is read as it stands, so stray quotes in the
-header, or in three different columns, can still go unnoticed.
-
-A file needn't end with a line break. So one that's cut off inside its last number can't be detected,
-and a last amount of `0.8` that has become `0.` is read as 0. Check that your files are whole.
-
-Everything is held in memory. Eight million forecasts and 2.6 million readings took about 11 seconds
-and 1.5 GB. Where a gauge's readings don't overlap, apart from repeated rows, long windows take no longer
-than short ones, even with gaps and missing readings. A year from ten gauges that report every minute,
-with hourly forecasts for 24, 48 and 72 hours, takes about 2 seconds.
-
-Many long windows are still slow at a gauge where any two different readings overlap, as a daily total
-does with the day's other readings, or where one period is listed with two amounts. There each
-different window is added up reading by reading. A year of 30-day windows that start every hour, with a
-reading every minute, takes about 15 seconds for each such gauge.
+- A lead time pools all its window lengths, which its heading in the report names. That can look like
+  skill, since longer windows are wetter: always saying 0 for an hour and 1 for a day earns resolution.
+  To judge each length by itself, run the command on just its forecasts.
+- A day in `lead` or `window` is always 24 hours. So write a local day across a clock change as `23h`
+  or `25h`, or else its window will end an hour away from the readings' day.
+- As they're read, probabilities and amounts are rounded to six decimal places, and `lead` and `window`
+  to a millisecond. Each amount is rounded before it's added, so if yours are very small, use a unit
+  such as millimetres: in metres, `4e-7` is read as 0.
+- A quoted cell that has a line break, but too few commas for a row, is read as it stands. So stray
+  quotes in the header, or in three different columns, can still join rows unnoticed.
+- A file needn't end with a line break. So one that's cut off inside its last number can't be detected,
+  and a last amount of `0.8` that has become `0.` is read as 0. Check that your files are whole.
+- Everything is held in memory. Eight million forecasts and 2.6 million readings took about 11 seconds
+  and 1.5 GB.
+- Many long windows are slow at a gauge where any two different readings overlap, as a daily total does
+  with the day's other readings, or where one period is listed with two amounts. There each different
+  window is added up reading by reading. A year of 30-day windows that start every hour, with a reading
+  every minute, takes about 15 seconds for each such gauge. At any other gauge, long windows take no
+  longer than short ones, even with gaps, missing readings and repeated rows. A year from ten of those
+  that report every minute, with hourly forecasts for 24, 48 and 72 hours, takes about 2 seconds.
+- Overflow isn't ruled out by proof. It's checked at run time, and would stop the run.
 
 ## What's proved
 
@@ -210,25 +258,29 @@ threshold and bins that were given
 
 ## What's only tested
 
-- That each row's cells come from the file unchanged, and from the right columns, and that nothing
-  changes a stored value while later rows are loaded.
-- That good files are accepted, even with repeats, that the header tells forecasts from readings, and
-  that a refusal points to the right files and lines and has the right exit code.
-- Reading times, lengths of time and the options' values, and reading a number that has more than six
-  places or is a trillion or more.
-- That a whole report with named codes is the one that `NA` would give, and that one with a file given
-  twice is the one that giving it once would give.
-- That long windows take no longer than short ones where readings don't overlap, and that an option
-  which is given twice is refused.
-- That the report leaves nothing out: every lead time is in the summary and has a section, with all its
+Tests check the following, but no proof does.
+
+- Each row's cells come from the file unchanged, and from the right columns, and nothing changes a
+  stored value while later rows are loaded.
+- Good files are accepted, even with repeats, and the header tells forecasts from readings. A refusal
+  points to the right files and lines, and has the right exit code.
+- Times, lengths of time and the options' values are read correctly, and so is a number that has more
+  than six places or is a trillion or more.
+- A whole report with named codes is the one that `NA` would give, and one with a file given twice is
+  the one that giving it once would give.
+- Long windows take no longer than short ones where readings don't overlap.
+- An option that takes one value is refused if it's given twice.
+- The report leaves nothing out: every lead time is in the summary and has a section, with all its
   table's rows and its exclusions, and every station that has forecasts but no readings is named.
-- That the report shows the results correctly: which number goes in which column, which counts a
-  frequency or a mean is made from, the count for each reason, the threshold, the edges, minus signs
-  and the wording.
+- The report shows the results correctly: which number goes in which column, which counts a frequency
+  or a mean is made from, the count for each reason, the threshold, the edges, minus signs and the
+  wording.
 
-Tests in src/main.tests run the command on generated files, and compare its report with a plain
-model's. test/season.py checks all the numbers in a season's report against exact fractions, and
-test/speed.py checks the time per row on several shapes of large input. Both need Python 3. Each of
-these runs with bins and without, and with repeated forecasts.
+The tests in src/main.tests run the command on generated files, and compare its report with that of a
+plain model in src/testing/. Those in src/command/ run it on one topic each, such as options or bins.
+The script test/season.py checks all the numbers in a season's report against exact fractions, and
+test/speed.py checks the time per row on several shapes of large input. Both need Python 3. The model
+and both scripts are run with bins and without, and with repeated forecasts. The script test/example.sh
+runs this page's examples.
 
-Overflow isn't ruled out by proof. It's checked at run time, and would stop the run.
+To check the proofs, run `stet prove`. To run all the tests, run `stet test --scripts`.

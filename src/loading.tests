@@ -86,7 +86,7 @@ test "other columns make no difference, whatever and wherever they are" (others:
 // A column of notes that were typed by hand, for each of four rows.
 data Notes { position: u8, is_ditto: [Bool; 4] }
 
-// Marks in three columns can make a cell that has to be read as a real note (see NOTES.md).
+// Marks in three columns can make a cell that has to be read as a real note (see README.md).
 type NoteColumns = List<Notes> where it.size <= 2
 
 test "wherever ditto marks are typed, every row is loaded or the file is refused" (
