@@ -32,7 +32,7 @@ pub type Lookup = coded | uncoded(Number?)
 
 // A huge code has to equal the cell exactly, and a usual one its rounded value. Rounding waits
 // until it's needed, since it would make a file that's full of huge codes a third slower to read.
-pub fn look_up(cell: Str, codes: [Code], round: fn(Str) -> Number?) -> Lookup {
+pub inline fn look_up(cell: Str, codes: [Code], round: fn(Str) -> Number?) -> Lookup {
   if codes.any(code => code is :huge(huge) and Unbounded.read(cell) == huge) { return :coded }
   rounded = round(cell)
   if rounded is some(value) and codes.has(:usual(value)) { :coded } else { :uncoded(rounded) }
