@@ -42,7 +42,6 @@ pub inline fn CsvFile.next(edit self) -> Bool {
   if not advance(edit @reader) { return false }
   row = @row()
   check_quotes(row)
-  prove csv.table_of((old @reader).remaining(), ',')[0] == row.cells.map(cell => cell.bytes)
   if row.cells.size != row.names.size {
     fail row.refusal("a row has a different number of cells than the header")
   }

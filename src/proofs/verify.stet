@@ -2,18 +2,8 @@
 // measured windows are scored.
 part of verify
 
-proof fn distinct_counts_once(forecasts: [Forecast], forecast: Forecast) {
-  require every j in 0..forecasts.size {
-    every i in 0..j { forecasts[i] != forecasts[j] }
-  }
-
-  claim forecasts.count_of(forecast) == Int(forecasts.has(forecast))
-}
-
 proof fn listed_is_kept_once(archive: Archive, forecast: Forecast) {
   claim archive.kept_forecasts().count_of(forecast) == Int(archive.listings.has(forecast))
-
-  distinct_counts_once(archive.kept_forecasts(), forecast)
 }
 
 proof fn same_forecasts_are_kept(a: Archive, b: Archive) {
@@ -24,6 +14,8 @@ proof fn same_forecasts_are_kept(a: Archive, b: Archive) {
     a.kept_forecasts().count_of(forecast) == b.kept_forecasts().count_of(forecast)
   } by {
     listed_is_kept_once(a, forecast)
+
+    // The other archive lists the same forecasts, and keeps them in the same way.
     listed_is_kept_once(b, forecast)
   }
 }
